@@ -1,0 +1,55 @@
+const rider = Rider { critical_power: 250, capacity: 20_000 }
+
+fn steady(power: Watts, seconds: Size) -> List<Watts> { List.filled(seconds, power) }
+
+fn is_near(balance: Joules, expected: F64) -> Bool {
+  (F64(balance.units) / 1e6 - expected).abs() < 0.01
+}
+
+test "the reserve drains by the power above critical power" {
+  expect rider.balances([350, 250, 250.5, 1250]) == [19_900, 19_900, 19_899.5, 18_899.5]
+}
+
+test "a full reserve stays full" { expect rider.balances([0, 249]) == [20_000, 20_000] }
+
+test "an empty reserve stays at zero, and starts to refill at once" {
+  balances = rider.balances(steady(10_250, 5) + [0])
+  expect balances[..5] == [10_000, 0, 0, 0, 0]
+  expect is_near(balances[5], 248.444)
+}
+
+test "one time constant refills all but 1/e of what's missing" {
+  // The time constant is the capacity over the watts to spare: 80 s at rest, and 400 s at 200 W.
+  expect is_near(rider.balances(steady(20_250, 1) + steady(0, 80))[80], 12_642.411)
+  expect is_near(rider.balances(steady(10_250, 1) + steady(200, 400))[400], 16_321.206)
+}
+
+test "a long rest fills the reserve completely" {
+  expect rider.balances(steady(20_250, 1) + steady(0, 3600))[3600] == 20_000
+}
+
+test "any rider and any powers stay in bounds" (anyone: Rider, powers: List<Watts>) {
+  expect anyone.balances(powers).all(balance => 0 <= balance <= anyone.capacity)
+}
+
+type WholeWatts = Int where 0 <= it <= 1000
+
+test "matches the closed form for each steady stretch" (stretches: List<(WholeWatts, u8)>) {
+  var powers = List<Watts>(), expected = List<F64>()
+  for (watts, seconds) in stretches {
+    from = expected.last() else 20_000.0
+    excess = F64(watts - 250)
+    for second in 1..=Int(seconds) {
+      powers.push(Amount.units(watts * 1_000_000))
+      expected.push(
+        if excess > 0.0 {
+          max(from - excess * F64(second), 0.0)
+        } else {
+          20_000.0 - (20_000.0 - from) * (excess * F64(second) / 20_000.0).exp()
+        }
+      )
+    }
+  }
+
+  for second, balance in rider.balances(powers) { expect is_near(balance, expected[second]) }
+}

@@ -1,0 +1,5 @@
+// Power and energy are exact to a millionth, so draining the reserve involves no rounding.
+pub type Amount = Decimal(6)
+
+pub type Watts = Amount where it >= 0
+pub type Joules = Amount where it >= 0
