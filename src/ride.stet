@@ -1,0 +1,57 @@
+// A ride's readings, and the power at each second from the first of them to the last.
+import ./units { Amount, Watts }
+
+// Seconds on the recorder's clock, which may start anywhere. The range is far wider than any clock
+// needs, and keeps the time between two readings from overflowing.
+pub type Timestamp = Int where -1_000_000_000_000 <= it <= 1_000_000_000_000
+
+pub data Reading { timestamp: Timestamp, power: Watts }
+pub type Refusal = not_later | negative_power | power_too_large
+
+pub type Ride { pub readonly readings: List<Reading> = [] }
+  claim every later in 0..@readings.size {
+    every earlier in 0..later { @readings[earlier].timestamp < @readings[later].timestamp }
+  }
+
+pub fn Ride.new() -> Ride { Ride {} }
+
+pub fn Ride.add(edit self, timestamp: Timestamp, watts: F64) {
+  spec is_later = every reading in old @readings { reading.timestamp < timestamp }
+  claim if not is_later or watts < 0.0 { fails }
+  claim if is_later and watts >= 0.0 and to_watts(watts) is not none { succeeds }
+  claim if fails { @readings == old @readings }
+  claim if succeeds {
+    to_watts(watts) is some(power) and @readings == old @readings + [Reading { timestamp, power }]
+  }
+
+  if @readings.last() is some(previous) and timestamp <= previous.timestamp {
+    fail Refusal.not_later
+  }
+
+  // The sign is tested before rounding, which would turn a tiny negative power into zero.
+  if watts < 0.0 { fail Refusal.negative_power }
+  power = to_watts(watts) else fail Refusal.power_too_large
+  @readings.push(Reading { timestamp, power })
+}
+
+fn to_watts(watts: F64) -> Watts? { Watts.of(try Amount.from_float(watts, :half_even)) }
+
+// Returns the power for each second of the ride. A second with no reading is rest, at zero watts.
+pub fn Ride.power_by_second(self) -> List<Watts> {
+  require @readings.size > 0
+
+  spec start = @readings[0].timestamp
+  claim result.size == @readings[@readings.size - 1].timestamp - start + 1
+  claim every reading in @readings { result[reading.timestamp - start] == reading.power }
+  claim every second, power in result {
+    power == 0 or any reading in @readings { reading.timestamp == start + second }
+  }
+
+  first = @readings[0].timestamp
+  last = @readings[@readings.size - 1].timestamp
+  rest: Watts = 0
+  var powers = List.filled(last - first + 1, rest)
+  for reading in @readings { powers[reading.timestamp - first] = reading.power }
+
+  powers
+}
