@@ -1,0 +1,100 @@
+// Reads a ride from CSV. Each row is `timestamp,watts`, unless a header row names the columns.
+import csv
+import time
+import ./ride { Ride, Timestamp }
+
+pub type ReadError = bad_line(line: Int, problem: Problem) | no_readings
+
+pub table Problem | message: LogLine {
+  not_csv         | "a quote or a line ending is out of place"
+  missing_column  | "a header has to name both a timestamp column and a power column"
+  repeated_column | "the header names more than one timestamp column or power column"
+  not_two_cells   | "expected a timestamp and a power, separated by a comma"
+  unlike_header   | "the row doesn't have as many cells as the header"
+  bad_timestamp   | "expected a timestamp in whole seconds, such as 90 or 2027-01-07T09:30:00Z"
+  mixed_clocks    | "the timestamp isn't written in the same way as the first one"
+  not_later       | "the timestamp isn't later than the one before it"
+  bad_power       | "the power isn't a number"
+  negative_power  | "the power is negative"
+  power_too_large | "the power is too large"
+}
+
+const timestamp_names: List<Text> = ["timestamp", "time", "seconds", "secs"]
+const power_names: List<Text> = ["power", "watts"]
+
+// Where a row's timestamp and power are, and how many cells it has.
+data Columns { timestamp: Size, power: Size, count: Size } where timestamp < count, power < count
+
+// How a timestamp is written. A file keeps to one way, since 90 and a date are decades apart.
+type Notation = seconds | date_and_time
+
+type Parser { ride: Ride = Ride(), header: Columns? = none, notation: Notation? = none }
+
+pub fn parse(text: Str) -> Ride {
+  claim if succeeds { result.readings.size > 0 }
+
+  var rows = csv.reader(text, ','), parser = Parser {}
+  while (rows.next() catch e { fail ReadError.bad_line(e.line, :not_csv) }) {
+    parser.add_row(rows.row) catch problem { fail ReadError.bad_line(rows.line, problem) }
+  }
+
+  if parser.ride.readings.is_empty() { fail ReadError.no_readings }
+  parser.ride
+}
+
+fn Parser.add_row(edit self, cells: [Text]) {
+  if cells.all(cell => cell.is_blank()) { return }
+
+  is_first_row = @header is none and @ride.readings.is_empty()
+  if is_first_row and cells.any(cell => is_named(cell, timestamp_names + power_names)) {
+    timestamp = find_column(cells, timestamp_names)
+    power = find_column(cells, power_names)
+    @header = Columns { timestamp, power, count: cells.size }
+    return
+  }
+
+  columns = @header else Columns { timestamp: 0, power: 1, count: 2 }
+  if cells.size != columns.count {
+    fail if @header is none { Problem.not_two_cells } else { Problem.unlike_header }
+  }
+
+  @add_reading(cells[columns.timestamp].trim(), cells[columns.power].trim())
+}
+
+fn Parser.add_reading(edit self, timestamp_cell: Str, power_cell: Str) {
+  (timestamp, notation) = parse_timestamp(timestamp_cell) else fail Problem.bad_timestamp
+  if @notation is some(earlier) and earlier != notation { fail Problem.mixed_clocks }
+  @notation = notation
+
+  watts = parse_watts(power_cell)
+  @ride.add(timestamp, watts) catch refusal {
+    fail match refusal {
+      :not_later => Problem.not_later
+      :negative_power => Problem.negative_power
+      :power_too_large => Problem.power_too_large
+    }
+  }
+}
+
+fn is_named(cell: Str, names: [Text]) -> Bool { names.has(cell.trim().lower_ascii()) }
+
+fn find_column(header: [Text], names: [Text]) -> Size {
+  if header.count(cell => is_named(cell, names)) > 1 { fail Problem.repeated_column }
+  header.find_where(cell => is_named(cell, names)) else fail Problem.missing_column
+}
+
+type WholeSeconds = Decimal(0)  // Unlike an Int, this can be read from 90.0.
+
+fn parse_timestamp(cell: Str) -> (Timestamp, Notation)? {
+  if WholeSeconds.read(cell) is some(seconds) { return (try Timestamp.of(seconds.units), :seconds) }
+
+  moment = try time.parse(cell)
+  if moment.micros() % 1_000_000 != 0 { return none }
+  (try Timestamp.of(moment.seconds()), :date_and_time)
+}
+
+// A recorder leaves the cell empty when the power meter drops out, which is a gap like any other.
+fn parse_watts(cell: Str) -> F64 {
+  if cell.is_empty() { return 0.0 }
+  cell.to_float() else fail Problem.bad_power
+}

@@ -1,0 +1,72 @@
+import tasks
+import ./units { Watts }
+
+fn powers(text: Str) -> List<Watts> { parse(text).power_by_second() }
+
+test "reads rows with or without a header" {
+  expect powers("0,200\n1,210.5\n4,300") == [200, 210.5, 0, 0, 300]
+  expect powers("\u{feff}Time, Watts\r\n10.0, 200\r\n\r\n \r\n11.0,\"210\"\r\n") == [200, 210]
+  expect powers("hr,power,secs\n140,200,1\n141,,2\n142,220,3\n") == [200, 0, 220]
+}
+
+test "reads dates and times, across midnight and a change of offset" {
+  expect powers("2026-12-31T23:59:59Z,100\n2027-01-01T01:00:01.000+01:00,200") == [100, 0, 200]
+}
+
+test "a line number counts the header, blank lines and line breaks in a cell" {
+  expect parse("time,power\n\n0,200\n0,200") fails :bad_line(4, :not_later)
+  expect parse("time,power,note\n0,200,\"a\nb\"\n1,-5,c") fails :bad_line(4, :negative_power)
+}
+
+test "a bad first reading isn't mistaken for a header" {
+  expect parse("0,-5\n1,200") fails :bad_line(1, :negative_power)
+  expect parse("O,200\n1,200") fails :bad_line(1, :bad_timestamp)
+}
+
+test "refuses what isn't a ride" {
+  expect parse("") fails :no_readings
+  expect parse("time,power\n") fails :no_readings
+  expect parse("0,200\n1,\"200") fails :bad_line(2, :not_csv)
+  expect parse("time,cadence\n0,90") fails :bad_line(1, :missing_column)
+  expect parse("time,power,watts\n0,1,2") fails :bad_line(1, :repeated_column)
+  expect parse("0,200\n1,200,5") fails :bad_line(2, :not_two_cells)
+  expect parse("time,power\n0") fails :bad_line(2, :unlike_header)
+  expect parse("0,200\ntime,power") fails :bad_line(2, :bad_timestamp)
+  expect parse("0.5,200") fails :bad_line(1, :bad_timestamp)
+  expect parse("2027-01-07T09:30:00.5Z,200") fails :bad_line(1, :bad_timestamp)
+  expect parse("9223372036854775807,200") fails :bad_line(1, :bad_timestamp)
+  expect parse("0,200\n2027-01-07T09:30:00Z,200") fails :bad_line(2, :mixed_clocks)
+  expect parse("0,{each("NaN", "inf", "200W")}") fails :bad_line(1, :bad_power)
+  expect parse("0,1e300") fails :bad_line(1, :power_too_large)
+}
+
+type Step = Int where -1 <= it <= 20
+type Power = Int where -2 <= it <= 2000
+
+test "keeps every reading, or names the first bad line" (first: Power, rest: List<(Step, Power)>) {
+  var text = "", timestamp = 0, expected = List<Int>()
+  for index, (step, power) in [(1, first)] + rest {
+    timestamp += step
+    text.add("{timestamp},{power}\n")
+    if step <= 0 or power < 0 {
+      problem: Problem = if step <= 0 { :not_later } else { :negative_power }
+      expect parse(text + "9999,100\n") fails ReadError.bad_line(index + 1, problem)
+      return
+    }
+
+    expected.grow_by(step - 1, 0)
+    expected.push(power)
+  }
+
+  expect powers(text).map(power => power.to_int(:floor)) == expected
+}
+
+test "a damaged file doesn't crash or hang the reader" (position: u16, new_byte: u8?) {
+  var input =
+    copy "time,power,note\n2027-01-07T09:30:00Z,200.5,\"a\"\n2027-01-07T09:30:02Z,,\n".bytes
+  index = Int(position) % input.size
+  if new_byte is some(byte) { input[index] = byte } else { input.truncate(index) }
+  tasks.isolated(limits: tasks.Limits { cpu: :total(1s) }, () => {
+    _ = parse(input.utf8_lossy()) catch _ { return }
+  })
+}
