@@ -1,0 +1,42 @@
+import ./units { Amount }
+
+// Each dip as (start, lowest_at, lowest), for a reserve of 100 J.
+fn dips_in(balances: [Joules]) -> List<(Int, Int, Joules)> {
+  deepest(balances.map(balance => min(balance, 100)), 100)
+    .map(dip => (dip.start, dip.lowest_at, dip.lowest))
+}
+
+test "a reserve that stays full has no dips" { expect dips_in([100, 100]) == [] }
+
+test "any fall from full is a dip, even in the first or last second" {
+  expect dips_in([99.999999, 100, 100, 99]) == [(3, 3, 99), (0, 0, 99.999999)]
+}
+
+test "a dip starts where the fall does, and not where it becomes large enough to count" {
+  expect dips_in([20, 60, 60, 59, 58, 10]) == [(3, 5, 10), (0, 0, 20)]
+}
+
+test "a dip ends once a fifth of what's missing has been won back" {
+  expect dips_in([50, 59.999999, 40]) == [(0, 2, 40)]
+  expect dips_in([50, 60, 40]) == [(2, 2, 40), (0, 0, 50)]
+}
+
+test "a wobble during recovery doesn't crowd out a real dip" {
+  expect dips_in([0, 30, 29, 50, 48, 100, 70]) == [(0, 0, 0), (6, 6, 70)]
+}
+
+test "only the three deepest are kept, and ties go to the earlier" {
+  expect dips_in([70, 100, 0, 0, 100, 30, 100, 0, 100, 30]) == [(2, 2, 0), (7, 7, 0), (5, 5, 30)]
+}
+
+type Level = Int where 0 <= it <= 100
+
+test "each dip is a separate fall, to the lowest point since it began" (levels: List<Level>) {
+  balances: List<Joules> = levels.map(level => Amount.units(level * 1_000_000))
+  dips = dips_in(balances).sorted()
+  for index, (start, lowest_at, lowest) in dips {
+    before: Joules = if start == 0 { 100 } else { balances[start - 1] }
+    expect balances[start..=lowest_at].all(balance => lowest <= balance < before)
+    expect index == 0 or dips[index - 1].1 + 1 < start
+  }
+}
