@@ -46,7 +46,7 @@ fn Parser.add_row(edit self, cells: [Text]) {
   if cells.all(cell => cell.is_blank()) { return }
 
   is_first_row = @header is none and @ride.readings.is_empty()
-  if is_first_row and cells.any(cell => is_named(cell, timestamp_names + power_names)) {
+  if is_first_row and is_header(cells) {
     timestamp = find_column(cells, timestamp_names)
     power = find_column(cells, power_names)
     @header = Columns { timestamp, power, count: cells.size }
@@ -74,6 +74,10 @@ fn Parser.add_reading(edit self, timestamp_cell: Str, power_cell: Str) {
       :power_too_large => Problem.power_too_large
     }
   }
+}
+
+fn is_header(cells: [Text]) -> Bool {
+  cells.any(cell => is_named(cell, timestamp_names) or is_named(cell, power_names))
 }
 
 fn is_named(cell: Str, names: [Text]) -> Bool { names.has(cell.trim().lower_ascii()) }
