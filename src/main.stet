@@ -2,19 +2,25 @@
 import cli
 import io
 import ./dips
+import ./picture
+import ./ramp
 import ./report
 import ./reserve { Capacity, CriticalPower, Rider }
 import ./ride_file { ReadError }
 
-// Prints the three deepest dips in a rider's anaerobic reserve (W′).
+// Paints a ride's anaerobic reserve (W′) second by second, and prints its three deepest dips.
 data Options {
   ride: cli.File,                 // a CSV file with a timestamp and a power in each row
   critical_power: CriticalPower,  // the rider's critical power, in watts
   capacity: Capacity,             // the rider's reserve capacity (W′), in joules
+  out: cli.File,                  // where to save the strip, as SVG
 }
 
 Options is cli.Cli {
-  ride as "RIDE", critical_power as "--cp WATTS", capacity as "--capacity JOULES"
+  ride as "RIDE",
+  critical_power as "--cp WATTS",
+  capacity as "--capacity JOULES",
+  out as "-o --out FILE"
 }
 
 const exit_bad_ride: u8 = 1
@@ -23,8 +29,11 @@ const exit_output_lost: u8 = 3
 
 fn main() -> u8 {
   options = cli.read<Options>("wprime") catch e { return cli.report(e) }
-  contents = io.read(options.ride.path()) catch e {
-    return io.report(exit_cannot_start, "wprime: {e}")
+  contents = read_ride_file(options) catch e {
+    return match e {
+      cli.Error(mistake) => cli.report(mistake)
+      io.Error(reason) => io.report(exit_cannot_start, "wprime: {reason}")
+    }
   }
 
   // Other encodings only matter in columns that aren't read, such as a header's °C.
@@ -32,13 +41,26 @@ fn main() -> u8 {
 
   rider = Rider { critical_power: options.critical_power, capacity: options.capacity }
   balances = rider.balances(ride.power_by_second())
+  cells = ramp.cells(balances, rider.capacity)
   deepest = dips.deepest(balances, rider.capacity)
+
+  io.save_with(options.out.path(), add => picture.draw(cells, add)) catch e {
+    return io.report(exit_output_lost, "wprime: can't save the picture: {e}")
+  }
 
   io.with_stdout(add => add(report.dips_text(deepest, rider.capacity))) catch e {
     return io.report(exit_output_lost, "wprime: can't print the dips: {e}")
   }
 
   0
+}
+
+fn read_ride_file(options: Options) -> List<u8> {
+  if io.is_same_file(options.ride.path(), options.out.path()) {
+    fail cli.invalid("wprime", "--out would replace the ride file")
+  }
+
+  io.read(options.ride.path())
 }
 
 fn report_bad_ride(error: ReadError) -> u8 {

@@ -1,10 +1,10 @@
 // These tests run the real main on a simulated machine.
-import server/scenarios { CommandResult, run_command, write_file }
+import server/scenarios { CommandResult, check_all_or_nothing, read_file, run_command, write_file }
 
-const command = "ride.csv --cp 250 --capacity 20000"
+const command = "ride.csv --cp 250 --capacity 20000 -o strip.svg"
 
 fn with_ride(ride: Str, scene: fn()) {
-  scenarios.run(main, autostart: false, files: [("ride.csv", ride)], scene)
+  scenarios.run(main, autostart: false, files: [("ride.csv", ride), ("strip.svg", "old")], scene)
 }
 
 // Four efforts with gaps between them, on a clock that doesn't start at zero.
@@ -47,6 +47,7 @@ test "rejects a bad ride, and names the line" with scenarios {
   )
   with_ride(ride, () => {
     expect run_command(command) == CommandResult { exit_code: 1, stderr: "wprime: {message}\n" }
+    expect read_file("strip.svg") == "old"
   })
 }
 
@@ -65,8 +66,43 @@ test "refuses a rider who can't exist, or a file that doesn't" with scenarios {
     ("other.csv --cp 250 --capacity 20000", "no such file"),
   )
   with_ride("0,200\n", () => {
-    run = run_command(arguments)
+    run = run_command("{arguments} -o strip.svg")
     expect run.exit_code == 2 and run.stdout == ""
     expect run.stderr.contains(message)
   })
+}
+
+fn saved_cells() -> List<Text> {
+  svg = read_file("strip.svg") else panic("no picture")
+  (_, some(rest)) = svg.cut_text(`<g id="strip"`) else panic("no strip")
+  rest.cut_text("</g>").0.split_text(`fill="`).map(part => "{part[..7]}")[1..]
+}
+
+test "paints one cell for each second, gaps included" with scenarios {
+  with_ride("10,250\n11,10250\n12,20250\n3010,0\n3011,10250\n", () => {
+    expect run_command(command).exit_code == 0
+    cells = saved_cells()
+    expect cells.size == 3002
+    expect cells[..3] == ["#a4e6c4", "#ee7624", "#2e0a30"]
+    expect cells[3000..] == cells[..2]
+  })
+}
+
+test "won't save the picture over the ride" with scenarios {
+  with_ride("0,300\n", () => {
+    run = run_command("ride.csv --cp 250 --capacity 20000 -o ./ride.csv")
+    expect run.exit_code == 2 and run.stderr.contains("--out would replace the ride file")
+    expect read_file("ride.csv") == "0,300\n"
+  })
+}
+
+test "says so when the picture can't be saved" with scenarios {
+  with_ride("0,300\n", () => {
+    run = run_command("ride.csv --cp 250 --capacity 20000 -o nowhere/strip.svg")
+    expect run.exit_code == 3 and run.stderr.contains("can't save the picture")
+  })
+}
+
+test "whatever fails, the picture is the old one or the new one" with scenarios {
+  with_ride("0,300\n5,300\n", () => check_all_or_nothing(command))
 }

@@ -1,0 +1,57 @@
+fn svg_of(cells: [Color]) -> Text {
+  var svg = List<u8>()
+  draw(cells, piece => svg.extend(piece))
+  svg.into_text() else panic("an SVG is text")
+}
+
+fn strip_lines(svg: Str) -> List<Text> {
+  lines = svg.lines()
+  start = lines.find_where(line => line.starts_with(`<g id="strip"`)) else panic("no strip")
+  size = lines[start..].find_where(line => line == "</g>") else panic("the strip doesn't end")
+  lines[start + 1..start + size].map(line => "{line}")
+}
+
+fn attribute(line: Str, name: Str) -> Str {
+  (_, some(rest)) = line.cut_text(" {name}=\"") else panic("no such attribute")
+  rest.cut('"').0
+}
+
+fn number(line: Str, name: Str) -> Int { attribute(line, name).to_int() else panic("not a number") }
+
+// No two seconds get the same color, so a cell that's out of place is noticed.
+fn numbered(seconds: Size) -> List<Color> {
+  List.filled_by(seconds, second => Color {
+    red: u8(second / 256),
+    green: u8(second % 256),
+    blue: 1,
+  })
+}
+
+test "each second has one cell, in reading order, inside the picture and clear of the others" {
+  colors = numbered(each(1, 7, 599, 600, 601, 1200, 1801))
+  svg = svg_of(colors)
+  root = svg.lines()[0]
+  cells = strip_lines(svg)
+  expect cells.map(line => "{attribute(line, "fill")}") == colors.map(color => color.css())
+
+  for second, line in cells {
+    expect number(line, "width") == number(cells[0], "width") >= 2
+    expect number(line, "x") + number(line, "width") <= number(root, "width")
+    expect number(line, "y") + number(line, "height") <= number(root, "height")
+    if second == 0 { continue }
+
+    before = cells[second - 1]
+    if second % 600 == 0 {
+      expect number(line, "x") == number(cells[0], "x")
+      expect number(line, "y") > number(before, "y") + number(before, "height")
+    } else {
+      expect number(line, "x") == number(before, "x") + number(before, "width")
+      expect number(line, "y") == number(before, "y")
+    }
+  }
+}
+
+test "each row is labeled with its start time" {
+  svg = svg_of(numbered(1200))
+  expect svg.contains(">0:00:00<") and svg.contains(">0:10:00<") and not svg.contains(">0:20:00<")
+}
