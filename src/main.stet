@@ -44,7 +44,7 @@ fn main() -> u8 {
   cells = ramp.cells(balances, rider.capacity)
   deepest = dips.deepest(balances, rider.capacity)
 
-  io.save_with(options.out.path(), add => picture.draw(cells, add)) catch e {
+  io.save_with(options.out.path(), add => picture.draw(cells, deepest, rider, add)) catch e {
     return io.report(exit_output_lost, "wprime: can't save the picture: {e}")
   }
 

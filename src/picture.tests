@@ -1,6 +1,6 @@
-fn svg_of(cells: [Color]) -> Text {
+fn svg_of(cells: [Color], deepest: [Dip] = []) -> Text {
   var svg = List<u8>()
-  draw(cells, piece => svg.extend(piece))
+  draw(cells, deepest, Rider { critical_power: 250, capacity: 20_000 }, piece => svg.extend(piece))
   svg.into_text() else panic("an SVG is text")
 }
 
@@ -54,4 +54,24 @@ test "each second has one cell, in reading order, inside the picture and clear o
 test "each row is labeled with its start time" {
   svg = svg_of(numbered(1200))
   expect svg.contains(">0:00:00<") and svg.contains(">0:10:00<") and not svg.contains(">0:20:00<")
+}
+
+test "the legend runs from empty to full, and the heading names the rider's numbers" {
+  svg = svg_of(numbered(1))
+  (_, some(after_empty)) = svg.cut_text(ramp.color_at(0.0).css()) else panic("no empty color")
+  expect after_empty.contains(ramp.color_at(1.0).css())
+  expect svg.contains("Critical power 250 W") and svg.contains("full, 20,000 J")
+}
+
+test "a dip is marked from its start to its lowest point, across the end of a row" {
+  svg = svg_of(numbered(1200), [Dip { start: 590, lowest_at: 610, lowest: 5000 }])
+  cells = strip_lines(svg)
+  marks = svg.lines().filter(line => line.contains(`stroke-width="2"`))
+  expect marks.map(line => (number(line, "x1"), number(line, "x2"), number(line, "y1") + 3))
+    == [(590, 599), (600, 610)].map(((first, last)) => {
+      (number(cells[first], "x"), number(cells[last], "x") + 2, number(cells[first], "y"))
+    })
+
+  expect svg.contains(`<circle cx="` + "{number(cells[610], "x") + 1}")
+  expect svg.contains(">starts at 0:09:50, lowest 5,000 J (25%) at 0:10:10<")
 }
