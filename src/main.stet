@@ -6,6 +6,7 @@ import ./picture
 import ./ramp
 import ./report
 import ./reserve { Capacity, CriticalPower, Rider }
+import ./ride { Ride }
 import ./ride_file { ReadError }
 
 // Paints a ride's anaerobic reserve (W′) second by second, and prints its three deepest dips.
@@ -23,6 +24,8 @@ Options is cli.Cli {
   out as "-o --out FILE"
 }
 
+const seconds_per_day = 24 * 60 * 60
+
 const exit_bad_ride: u8 = 1
 const exit_cannot_start: u8 = 2
 const exit_output_lost: u8 = 3
@@ -38,6 +41,7 @@ fn main() -> u8 {
 
   // Other encodings only matter in columns that aren't read, such as a header's °C.
   ride = ride_file.parse(contents.utf8_lossy()) catch e { return report_bad_ride(e) }
+  warn_of_long_gaps(ride)
 
   rider = Rider { critical_power: options.critical_power, capacity: options.capacity }
   balances = rider.balances(ride.power_by_second())
@@ -67,5 +71,15 @@ fn report_bad_ride(error: ReadError) -> u8 {
   match error {
     :bad_line(line, problem) => io.report(exit_bad_ride, "wprime: line {line}: {problem.message}")
     :no_readings => io.report(exit_bad_ride, "wprime: the ride file has no readings")
+  }
+}
+
+// One wrong timestamp can add years of cells. The strip has to include them, so this only tells the
+// coach why the run is taking so long.
+fn warn_of_long_gaps(ride: Ride) {
+  for gap in ride.gaps_longer_than(seconds_per_day) {
+    days = (gap.seconds / seconds_per_day).with_noun("day", "days")
+    start = report.elapsed(gap.start)
+    io.print_error("wprime: warning: a gap of {days} starts at {start}, so check the timestamps")
   }
 }

@@ -55,3 +55,19 @@ pub fn Ride.power_by_second(self) -> List<Watts> {
 
   powers
 }
+
+// A stretch with no readings. `start` counts from the start of the ride.
+pub data Gap { start: Size, seconds: Size }
+
+pub fn Ride.gaps_longer_than(self, limit: Size) -> List<Gap> {
+  var gaps = List<Gap>()
+  for index in 1..@readings.size {
+    start = @readings[index - 1].timestamp + 1
+    seconds = @readings[index].timestamp - start
+    if seconds > limit {
+      gaps.push(Gap { start: start - @readings[0].timestamp, seconds })
+    }
+  }
+
+  gaps
+}

@@ -14,3 +14,6 @@ expect ride_of([(5, 200.0), (9, 200.0), (8, 200.0)]) fails :not_later
 expect ride_of([(5, -1.0)]) fails :negative_power
 expect ride_of([(5, -1e-9)]) fails :negative_power
 expect ride_of([(5, 1e13)]) fails :power_too_large
+
+expect ride_of([(10, 1.0), (13, 1.0), (17, 1.0)]).gaps_longer_than(2)
+  == [Gap { start: 4, seconds: 3 }]

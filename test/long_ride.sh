@@ -1,0 +1,13 @@
+#!/bin/sh
+# Runs the built program, $PROGRAM, on ten days of intervals with a two-day gap in the middle.
+set -eu
+
+awk 'BEGIN {
+  for (t = 0; t < 864000; t++)
+    if (t < 345600 || t >= 518400) print t "," (t == 700000 ? 30000 : t % 3600 < 60 ? 400 : 100)
+}' > ride.csv
+"$PROGRAM" ride.csv --cp 250 --capacity 20000 -o strip.svg > out 2> err
+
+test "$(sed -n '/id="strip"/,/<\/g>/p' strip.svg | grep -c '<rect')" = 864000
+grep -qxF '1. starts at 194:26:40, lowest 0 J (0%) at 194:26:40' out
+echo 'wprime: warning: a gap of 2 days starts at 96:00:00, so check the timestamps' | diff - err
