@@ -9,6 +9,9 @@
   has won back a fifth of what was missing at its lowest point. A later fall is a new dip once it
   accounts for a fifth of what's then missing. Any fall from a full reserve is a dip.
 - **Which file format?** SPEC.md names none. We read CSV.
+- **Should a very long gap be refused?** SPEC.md wants a cell for every second and gives no limit,
+  so a gap of more than a day only gets a warning. Each day adds about 5.5 MB to the picture, and a
+  timestamp that's decades out can use up the memory or the disk.
 
 ## Rules that must always hold
 1. The balance is never above the capacity and never below zero, at any second.
@@ -20,3 +23,17 @@
 5. Two cells with the same balance get the same color.
 6. The dips that are printed are the deepest, and the ride's lowest balance is never missed.
 7. The picture never replaces the ride file, and a run that's refused leaves an old picture alone.
+
+## Other rules
+- A ride starts with a full reserve, and a cell shows the balance at the end of its second.
+- At exactly critical power the balance holds. Effort on an empty reserve leaves no debt.
+- A dip starts at the first second of its fall from the highest balance since the dip before.
+- Dips rank by their lowest balance, and ties go to the earlier. A ride may have fewer than three.
+- Printed joules and percentages are rounded down.
+- An empty power cell is a gap in the recording, so it counts as zero watts.
+- Blank rows are skipped, but they and the header count toward line numbers.
+- The first bad line rejects the whole ride, and so does a file with no readings.
+- A timestamp with a fraction of a second is rejected, and so is a mix of seconds and dates.
+- Critical power and capacity must be above zero. Power is rounded to a millionth of a watt.
+- To fit their types, watts and joules stop at about 9 trillion, and timestamps at a trillion.
+- The strip wraps every ten minutes, and a cell's color goes by its share of the capacity.
