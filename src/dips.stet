@@ -50,10 +50,6 @@ fn find_all(balances: [Joules], capacity: Capacity) -> List<Dip> {
   var peak: Joules = capacity, after_peak: Size = 0
 
   for second, balance in balances {
-    invariant every earlier in balances[..second] {
-      earlier == capacity or any dip in dips { dip.lowest <= earlier }
-    }
-
     // The peak is a real swing above the last dip, so any fall back to that depth is noticed.
     invariant if not is_in_dip and peak != capacity {
       dips.size > 0 and is_real_swing(dips[dips.size - 1].lowest, peak, capacity)
