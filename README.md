@@ -43,4 +43,5 @@ can't save the picture. NOTES.md gives the recovery formula, and says what count
 - Reading the CSV and its numbers, and the line number in a rejection.
 - Where one dip ends and the next starts, and the printed report.
 - The choice of colors, and that the SVG draws each cell once and in order, for up to ten days.
+- That the command passes each of these steps' results to the next.
 - That the picture never replaces the ride file, and is saved whole or not at all.

@@ -19,6 +19,10 @@ pub fn deepest(balances: [Joules], capacity: Capacity) -> List<Dip> {
   spec all = find_all(balances, capacity)
   claim result.size == min(all.size, 3)
   claim every dip in result { all.has(dip) and is_in_ride(dip, balances) }
+  claim every dip in result {
+    result.count(each => each == dip) <= all.count(each => each == dip)
+  }
+
   claim every rank in 1..result.size { result[rank - 1].lowest <= result[rank].lowest }
   claim every dip in all {
     result.has(dip) or every shown in result { shown.lowest <= dip.lowest }
