@@ -88,6 +88,49 @@ test "paints one cell for each second, gaps included" with scenarios {
   })
 }
 
+// Two efforts, with a minute of easy riding and a gap of 30 seconds between them.
+fn two_efforts() -> Text {
+  var text = ""
+  for (start, seconds, watts) in [(0, 40, 400), (40, 60, 100), (130, 25, 560)] {
+    for second in start..start + seconds { text.add("{second},{watts}\n") }
+  }
+
+  text
+}
+
+// The balances were worked out separately, from the formula in NOTES.md.
+test "the dips depend on the rider's critical power and capacity" with scenarios {
+  (rider, second_effort, first_effort) = each(
+    ("--cp 180 --capacity 9000", "0 J (0%) at 0:02:26", "200 J (2%)"),
+    ("--cp 250 --capacity 12000", "2,732 J (22%) at 0:02:34", "6,000 J (50%)"),
+    ("--cp 200 --capacity 20000", "6,609 J (33%) at 0:02:34", "12,000 J (60%)"),
+    ("--cp 312.5 --capacity 27500.5", "19,747 J (71%) at 0:02:34", "24,000 J (87%)"),
+  )
+  stdout = """
+    Deepest dips:
+    1. starts at 0:02:10, lowest {second_effort}
+    2. starts at 0:00:00, lowest {first_effort} at 0:00:39
+
+    """
+  with_ride(two_efforts(), () => {
+    expect run_command("ride.csv {rider} -o strip.svg") == CommandResult { stdout }
+  })
+}
+
+test "the picture is for the rider on the command line" with scenarios {
+  // Each second spends a quarter of the reserve. The rest then wins back 1 - 1/e of it in 40 s.
+  with_ride("0,2200\n1,2200\n2,2200\n3,2200\n43,0\n", () => {
+    expect run_command("ride.csv --cp 200 --capacity 8000 -o strip.svg").exit_code == 0
+    cells = saved_cells()
+    expect cells[..4] == ["#eec04a", "#ee7624", "#b81e3c", "#2e0a30"]
+    expect cells[43] == ramp.color_at(0.632121).css()
+
+    svg = read_file("strip.svg") else panic("no picture")
+    expect svg.contains("Critical power 200 W") and svg.contains("full, 8,000 J")
+    expect svg.contains(">starts at 0:00:00, lowest 0 J (0%) at 0:00:03<")
+  })
+}
+
 test "won't save the picture over the ride" with scenarios {
   with_ride("0,300\n", () => {
     run = run_command("ride.csv --cp 250 --capacity 20000 -o ./ride.csv")

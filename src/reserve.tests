@@ -24,6 +24,15 @@ test "one time constant refills all but 1/e of what's missing" {
   expect is_near(rider.balances(steady(10_250, 1) + steady(200, 400))[400], 16_321.206)
 }
 
+test "the time constant is the rider's own" {
+  // 9,000 J over 180 W is 50 s, and 30,000 J over the 200 W that 100 W leaves to spare is 150 s.
+  light = Rider { critical_power: 180, capacity: 9000 }
+  expect is_near(light.balances(steady(9180, 1) + steady(0, 50))[50], 5689.085)
+
+  strong = Rider { critical_power: 300, capacity: 30_000 }
+  expect is_near(strong.balances(steady(30_300, 1) + steady(100, 150))[150], 18_963.617)
+}
+
 test "a long rest fills the reserve completely" {
   expect rider.balances(steady(20_250, 1) + steady(0, 3600))[3600] == 20_000
 }
@@ -33,23 +42,41 @@ test "any rider and any powers stay in bounds" (anyone: Rider, powers: List<Watt
 }
 
 type WholeWatts = Int where 0 <= it <= 1000
+type Stretches = List<(WholeWatts, u8)>
 
-test "matches the closed form for each steady stretch" (stretches: List<(WholeWatts, u8)>) {
+fn expect_closed_form(someone: Rider, stretches: Stretches) {
+  capacity = F64(someone.capacity.units) / 1e6
   var powers = List<Watts>(), expected = List<F64>()
   for (watts, seconds) in stretches {
-    from = expected.last() else 20_000.0
-    excess = F64(watts - 250)
+    from = expected.last() else capacity
+    excess = F64(watts) - F64(someone.critical_power.units) / 1e6
     for second in 1..=Int(seconds) {
       powers.push(Amount.units(watts * 1_000_000))
       expected.push(
         if excess > 0.0 {
           max(from - excess * F64(second), 0.0)
         } else {
-          20_000.0 - (20_000.0 - from) * (excess * F64(second) / 20_000.0).exp()
+          capacity - (capacity - from) * (excess * F64(second) / capacity).exp()
         }
       )
     }
   }
 
-  for second, balance in rider.balances(powers) { expect is_near(balance, expected[second]) }
+  for second, balance in someone.balances(powers) { expect is_near(balance, expected[second]) }
+}
+
+test "matches the closed form for each steady stretch" (stretches: Stretches) {
+  expect_closed_form(rider, stretches)
+}
+
+type LikelyCriticalPower = Amount where 0 < it <= 1000
+type LikelyCapacity = Amount where 0 < it <= 1_000_000
+
+test "matches the closed form for other riders" (
+  critical_power: LikelyCriticalPower,
+  capacity: LikelyCapacity,
+  stretches: Stretches,
+) {
+  // The sprint and the rest give every run something to recover from.
+  expect_closed_form(Rider { critical_power, capacity }, [(1000, 30), (0, 30)] + stretches)
 }
