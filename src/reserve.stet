@@ -9,6 +9,10 @@ pub data Rider { critical_power: CriticalPower, capacity: Capacity }
 const whole = 1_000_000_000_000_000
 type Share = Int where 0 <= it <= whole
 
+// How many parts a share that's worked out in floats can be off by. Dropping the fraction loses up
+// to one, and the floats' own rounding less than half of one.
+const max_error = 2
+
 // Returns the balance at the end of each second, for a ride that begins with a full reserve.
 pub fn Rider.balances(self, powers: [Watts]) -> List<Joules> {
   claim result.size == powers.size
@@ -35,18 +39,70 @@ fn Rider.after_second(self, balance: Joules, power: Watts) -> Joules {
   claim if power >= @critical_power { result == max(balance - (power - @critical_power), 0) }
   claim if power < @critical_power { result >= balance }
 
+  // An easy second multiplies what's missing by exp(-spare / capacity). A proof can't follow exp,
+  // so this holds it between two fractions, which are 0.9875 and 0.9877 for 250 W and 20,000 J.
+  // Each side allows for the share's error, and the lower one for rounding down to a millionth.
+  spec capacity = @capacity.units
+  spec spare = @critical_power.units - power.units
+  spec was_missing = capacity - balance.units
+  spec is_missing = capacity - result.units
+  claim if spare > 0 {
+    (is_missing + 1) * whole * capacity
+      > was_missing * (whole * (capacity - spare) - max_error * capacity)
+  }
+
+  claim if spare > 0 {
+    is_missing * whole * (capacity + spare)
+      <= was_missing * (whole * capacity + max_error * (capacity + spare))
+  }
+
+  // Easy riding always wins something back, but not more energy than the rider had to spare. The
+  // share's error only spoils that for a reserve thousands of times larger than any rider's.
+  claim if spare > 0 and was_missing > 0 and @capacity <= 100_000_000 {
+    0 < result.units - balance.units <= spare + 1
+  }
+
   if power >= @critical_power { return max(balance - (power - @critical_power), 0) }
 
   // Rounding down lets a long rest fill the reserve completely.
-  missing = (@capacity - balance).mul_div(@share_still_missing(power), whole, :floor)
+  share = decay((@critical_power - power).units, @capacity.units)
+  missing = (@capacity - balance).mul_div(share, whole, :floor)
     else panic("a share is no more than the whole")
+  proof bounds_carry_over(was_missing, missing.units, share, spare, capacity)
   @capacity - missing
 }
 
-// Returns how much of the spent reserve is still missing after a second at an easy power.
-fn Rider.share_still_missing(self, power: Watts) -> Share {
-  require power < @critical_power
+// The bounds on a share also bound that share of an amount, rounded down.
+proof fn bounds_carry_over(amount: Int, part: Int, share: Int, spare: Int, capacity: Int) {
+  require amount >= 0, spare > 0, capacity > 0
+  require part * whole <= amount * share < (part + 1) * whole
+  require (share + max_error) * capacity >= whole * (capacity - spare)
+  require (share - max_error) * (capacity + spare) <= whole * capacity
 
-  rate = F64((@critical_power - power).units) / F64(@capacity.units)
-  ((-rate).exp() * F64(whole)).to_int(0, whole) else panic("exp(-rate) is from 0 to 1")
+  claim (part + 1) * whole * capacity > amount * (whole * (capacity - spare) - max_error * capacity)
+  claim part * whole * (capacity + spare)
+    <= amount * (whole * capacity + max_error * (capacity + spare))
+
+  prove (part + 1) * whole * capacity > amount * share * capacity
+  prove amount * (share * capacity) >= amount * (whole * (capacity - spare) - max_error * capacity)
+  prove part * whole * (capacity + spare) <= amount * share * (capacity + spare)
+  prove amount * (share * (capacity + spare))
+    <= amount * (whole * capacity + max_error * (capacity + spare))
+}
+
+// Returns exp(-rate), where the rate is `numerator / denominator`.
+fn decay(numerator: Int, denominator: Int) -> Share {
+  require numerator > 0, denominator > 0
+
+  // It's from 1 - rate to 1 / (1 + rate). This is all that the proofs know about exp, and they only
+  // know it because it's checked on every call.
+  claim (result + max_error) * denominator >= whole * (denominator - numerator)
+  claim (result - max_error) * (denominator + numerator) <= whole * denominator
+
+  rate = F64(numerator) / F64(denominator)
+  share = ((-rate).exp() * F64(whole)).to_int(0, whole) else panic("exp(-rate) is from 0 to 1")
+  (top, bottom) = (i128(numerator), i128(denominator))
+  if (share + max_error) * bottom < whole * (bottom - top) { panic("exp(-rate) >= 1 - rate") }
+  if (share - max_error) * (bottom + top) > whole * bottom { panic("exp(-rate) <= 1 / (1 + rate)") }
+  share
 }

@@ -80,3 +80,15 @@ test "matches the closed form for other riders" (
   // The sprint and the rest give every run something to recover from.
   expect_closed_form(Rider { critical_power, capacity }, [(1000, 30), (0, 30)] + stretches)
 }
+
+// The two bounds are closest at tiny rates, where rounding could most easily cross one.
+test "exp passes its check at every scale" {
+  sizes = List.filled_by(63, bits => 1 << bits).flat_map(size => [size, size + 1, size + size / 3])
+    + [Int.max_value()]
+  for numerator in sizes {
+    for denominator in sizes {
+      exact = (-F64(numerator) / F64(denominator)).exp()
+      expect (F64(decay(numerator, denominator)) / F64(whole) - exact).abs() <= 2e-15
+    }
+  }
+}
