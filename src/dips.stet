@@ -12,6 +12,10 @@ spec fn is_in_ride(dip: Dip, balances: [Joules]) -> Bool {
   dip.start <= dip.lowest_at < balances.size and balances[dip.lowest_at] == dip.lowest
 }
 
+spec fn outranks(dip: Dip, other: Dip) -> Bool {
+  dip.lowest < other.lowest or (dip.lowest == other.lowest and dip.lowest_at < other.start)
+}
+
 // Returns up to three dips, deepest first. Of two that are equally deep, the earlier comes first.
 pub fn deepest(balances: [Joules], capacity: Capacity) -> List<Dip> {
   proved require every balance in balances { balance <= capacity }
@@ -23,9 +27,9 @@ pub fn deepest(balances: [Joules], capacity: Capacity) -> List<Dip> {
     result.count(each => each == dip) <= all.count(each => each == dip)
   }
 
-  claim every rank in 1..result.size { result[rank - 1].lowest <= result[rank].lowest }
+  claim every rank in 1..result.size { outranks(result[rank - 1], result[rank]) }
   claim every dip in all {
-    result.has(dip) or every shown in result { shown.lowest <= dip.lowest }
+    result.has(dip) or every shown in result { outranks(shown, dip) }
   }
 
   // However the ride is cut into dips, the coach sees its worst moment.
@@ -34,7 +38,7 @@ pub fn deepest(balances: [Joules], capacity: Capacity) -> List<Dip> {
   }
 
   var dips = find_all(balances, capacity)
-  dips.sort_by(dip => dip.lowest)
+  dips.sort_by(dip => (dip.lowest, dip.start))
   dips.truncate(reported_dips)
   dips
 }
@@ -44,6 +48,10 @@ fn find_all(balances: [Joules], capacity: Capacity) -> List<Dip> {
   proved require every balance in balances { balance <= capacity }
 
   claim every dip in result { is_in_ride(dip, balances) }
+  claim every later in 0..result.size {
+    every earlier in 0..later { result[earlier].lowest_at < result[later].start }
+  }
+
   claim every balance in balances {
     balance == capacity or any dip in result { dip.lowest <= balance }
   }
@@ -57,6 +65,10 @@ fn find_all(balances: [Joules], capacity: Capacity) -> List<Dip> {
     // The peak is a real swing above the last dip, so any fall back to that depth is noticed.
     invariant if not is_in_dip and peak != capacity {
       dips.size > 0 and is_real_swing(dips[dips.size - 1].lowest, peak, capacity)
+    }
+
+    invariant every dip in dips {
+      dip.lowest_at < if is_in_dip { second } else { after_peak }
     }
 
     if is_in_dip {
