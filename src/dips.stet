@@ -39,15 +39,73 @@ pub fn deepest(balances: [Joules], capacity: Capacity) -> List<Dip> {
 
   var dips = find_all(balances, capacity)
   dips.sort_by(dip => (dip.lowest, dip.start))
+  prove every dip in dips {
+    dips.count(each => each == dip) == all.count(each => each == dip)
+  }
+
   dips.truncate(reported_dips)
   dips
+}
+
+// Whether a move between two balances is at least a fifth of what's missing at the lower one.
+spec fn is_swing(low: Joules, high: Joules, capacity: Capacity) -> Bool {
+  low < high and 5 * (high.units - low.units) >= capacity.units - low.units
+}
+
+spec fn balance_before(second: Size, balances: [Joules], capacity: Capacity) -> Joules {
+  if 0 < second <= balances.size { balances[second - 1] } else { capacity }
+}
+
+// The dip swings down from the balance before it, never gets back there, and ends at its first
+// second at the bottom. It has no swing up on the way, which would make it two dips.
+spec fn is_one_fall(dip: Dip, balances: [Joules], capacity: Capacity) -> Bool {
+  peak = balance_before(dip.start, balances, capacity)
+  is_in_ride(dip, balances)
+    and is_swing(dip.lowest, peak, capacity)
+    and (every second in dip.start..dip.lowest_at { dip.lowest < balances[second] < peak })
+    and every later in dip.start..dip.lowest_at {
+      every earlier in dip.start..later {
+        not is_swing(balances[earlier], balances[later], capacity)
+      }
+    }
+}
+
+// From the dip's bottom until `end`, nothing is lower, and there's no swing down that was missed.
+spec fn recovers_until(dip: Dip, end: Size, balances: [Joules], capacity: Capacity) -> Bool {
+  dip.lowest_at < end <= balances.size
+    and (every second in dip.lowest_at..end { dip.lowest <= balances[second] })
+    and every later in dip.lowest_at..end {
+      every earlier in dip.lowest_at..later {
+        not is_swing(balances[later], balances[earlier], capacity)
+      }
+    }
+}
+
+// The balance swings up from the dip, and is at its highest since then just before `start`.
+spec fn peaks_before(dip: Dip, start: Size, balances: [Joules], capacity: Capacity) -> Bool {
+  peak = balance_before(start, balances, capacity)
+  recovers_until(dip, start, balances, capacity)
+    and is_swing(dip.lowest, peak, capacity)
+    and every second in dip.lowest_at..start { balances[second] <= peak }
 }
 
 // Returns every dip, in the order that they happened.
 fn find_all(balances: [Joules], capacity: Capacity) -> List<Dip> {
   proved require every balance in balances { balance <= capacity }
 
-  claim every dip in result { is_in_ride(dip, balances) }
+  // The reserve is full until the first dip, and from there on the ride is a fall and a recovery by
+  // turns. That leaves only one way to cut it up.
+  claim every second in 0..(result.first()?.start else balances.size) {
+    balances[second] == capacity
+  }
+
+  claim every dip in result { is_one_fall(dip, balances, capacity) }
+  claim every next in 1..result.size {
+    peaks_before(result[next - 1], result[next].start, balances, capacity)
+  }
+
+  claim if result.last() is some(dip) { recovers_until(dip, balances.size, balances, capacity) }
+
   claim every later in 0..result.size {
     every earlier in 0..later { result[earlier].lowest_at < result[later].start }
   }
@@ -69,6 +127,26 @@ fn find_all(balances: [Joules], capacity: Capacity) -> List<Dip> {
 
     invariant every dip in dips {
       dip.lowest_at < if is_in_dip { second } else { after_peak }
+    }
+
+    invariant every dip in dips { is_one_fall(dip, balances, capacity) }
+    invariant every next in 1..dips.size {
+      peaks_before(dips[next - 1], dips[next].start, balances, capacity)
+    }
+
+    invariant after_peak <= second and peak == balance_before(after_peak, balances, capacity)
+    invariant dips.size > 0 or (not is_in_dip and peak == capacity and after_peak == second)
+    invariant every at in 0..(dips.first()?.start else second) { balances[at] == capacity }
+    invariant if dips.last() is some(dip) {
+      if is_in_dip {
+        every at in dip.lowest_at..second {
+          dip.lowest <= balances[at] and not is_swing(dip.lowest, balances[at], capacity)
+        }
+      } else {
+        peaks_before(dip, after_peak, balances, capacity) and every at in after_peak..second {
+          balances[at] < peak and not is_swing(balances[at], peak, capacity)
+        }
+      }
     }
 
     if is_in_dip {
