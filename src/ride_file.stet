@@ -100,5 +100,13 @@ fn parse_timestamp(cell: Str) -> (Timestamp, Notation)? {
 // A recorder leaves the cell empty when the power meter drops out, which is a gap like any other.
 fn parse_watts(cell: Str) -> F64 {
   if cell.is_empty() { return 0.0 }
-  cell.to_float() else fail Problem.bad_power
+  watts = cell.to_float() else fail Problem.bad_power
+
+  // As a float, -1e-400 can't be told from -0.
+  if watts == 0.0 and is_written_negative(cell) { fail Problem.negative_power }
+  watts
+}
+
+fn is_written_negative(number: Str) -> Bool {
+  number.starts_with("-") and number.lower_ascii().cut('e').0.bytes.any(byte => byte is '1'..='9')
 }

@@ -23,6 +23,12 @@ test "a bad first reading isn't mistaken for a header" {
   expect parse("O,200\n1,200") fails :bad_line(1, :bad_timestamp)
 }
 
+test "a negative power is rejected however small it is, but minus zero isn't negative" {
+  tiny = each("-1e-9", "-1e-400", "-0.{"0".repeat(400)}1")
+  expect parse("0,{tiny}") fails :bad_line(1, :negative_power)
+  expect powers("0,-0\n1,-0.00\n2,-0e5\n3,-0E-400\n4,1e-400") == [0, 0, 0, 0, 0]
+}
+
 test "refuses what isn't a ride" {
   expect parse("") fails :no_readings
   expect parse("time,power\n") fails :no_readings
