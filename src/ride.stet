@@ -34,7 +34,7 @@ pub fn Ride.add(edit self, timestamp: Timestamp, watts: F64) {
   @readings.push(Reading { timestamp, power })
 }
 
-fn to_watts(watts: F64) -> Watts? { Watts.of(try Amount.from_float(watts, :half_even)) }
+pub fn to_watts(watts: F64) -> Watts? { Watts.of(try Amount.from_float(watts, :half_even)) }
 
 // Returns the power for each second of the ride. A second with no reading is rest, at zero watts.
 pub fn Ride.power_by_second(self) -> List<Watts> {

@@ -1,7 +1,10 @@
 // Reads a ride from CSV. Each row is `timestamp,watts`, unless a header row names the columns.
 import csv
 import time
-import ./ride { Ride, Timestamp }
+import ./ride { Reading, Ride, Timestamp }
+import ./units { Watts }
+
+part ride_file_rules
 
 pub type ReadError = bad_line(line: Int, problem: Problem) | no_readings
 
@@ -31,11 +34,37 @@ type Notation = seconds | date_and_time
 type Parser { ride: Ride = Ride(), header: Columns? = none, notation: Notation? = none }
 
 pub fn parse(text: Str) -> Ride {
+  spec all = rows_left(csv.reader(text, ','))
   claim if succeeds { result.readings.size > 0 }
 
+  // No row is dropped, made up or moved.
+  claim if succeeds { are_read_before(all, all.size, result.readings) }
+
+  // A file with a bad row is rejected, with the line of the first one. Any other file is accepted,
+  // if it has a reading.
+  claim every at, row in all {
+    if are_good_before(all, at) and not is_good(all, at) {
+      fails :bad_line(line, _) and line == row.line
+    }
+  }
+
+  claim if are_good_before(all, all.size) {
+    if all.size > first_reading(all) { succeeds } else { fails :no_readings }
+  }
+
   var rows = csv.reader(text, ','), parser = Parser {}
+  spec var done = 0
   while (rows.next() catch e { fail ReadError.bad_line(e.line, :not_csv) }) {
+    invariant 0 <= done <= all.size and all[done..] == rows_left(rows)
+    invariant parser.has_read(all, done)
+
+    spec is_blank = rows.row.all(cell => cell.is_blank())
+    prove if not is_blank {
+      done < all.size and all[done].cells == rows.row and all[done].line == rows.line
+    }
+
     parser.add_row(rows.row) catch problem { fail ReadError.bad_line(rows.line, problem) }
+    spec done += Int(not is_blank)
   }
 
   if parser.ride.readings.is_empty() { fail ReadError.no_readings }
@@ -43,6 +72,20 @@ pub fn parse(text: Str) -> Ride {
 }
 
 fn Parser.add_row(edit self, cells: [Text]) {
+  spec is_blank = cells.all(cell => cell.is_blank())
+  spec names_columns = old @header is none and (old @ride.readings).size == 0 and is_header(cells)
+  spec entry = entry_in(cells, old @header else Columns { timestamp: 0, power: 1, count: 2 })
+  claim if is_blank { succeeds and self == old self }
+  claim if not is_blank and names_columns {
+    succeeds == (named_columns(cells) is not none)
+      and if succeeds { self == Parser { ..old self, header: named_columns(cells) } }
+  }
+
+  claim if not is_blank and not names_columns {
+    succeeds == (entry is some(next) and (old self).can_take(next))
+      and if succeeds { entry is some(next) and @has_taken(next, old self) }
+  }
+
   if cells.all(cell => cell.is_blank()) { return }
 
   is_first_row = @header is none and @ride.readings.is_empty()
@@ -62,6 +105,10 @@ fn Parser.add_row(edit self, cells: [Text]) {
 }
 
 fn Parser.add_reading(edit self, timestamp_cell: Str, power_cell: Str) {
+  spec entry = entry_of(timestamp_cell, power_cell)
+  claim succeeds == (entry is some(next) and (old self).can_take(next))
+  claim if succeeds { entry is some(next) and @has_taken(next, old self) }
+
   (timestamp, notation) = parse_timestamp(timestamp_cell) else fail Problem.bad_timestamp
   if @notation is some(earlier) and earlier != notation { fail Problem.mixed_clocks }
   @notation = notation
@@ -99,6 +146,10 @@ fn parse_timestamp(cell: Str) -> (Timestamp, Notation)? {
 
 // A recorder leaves the cell empty when the power meter drops out, which is a gap like any other.
 fn parse_watts(cell: Str) -> F64 {
+  claim if succeeds {
+    if cell.is_empty() { result == 0.0 } else { cell.to_float() == result }
+  }
+
   if cell.is_empty() { return 0.0 }
   watts = cell.to_float() else fail Problem.bad_power
 

@@ -1,5 +1,4 @@
 import tasks
-import ./units { Watts }
 
 fn powers(text: Str) -> List<Watts> { parse(text).power_by_second() }
 
