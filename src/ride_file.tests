@@ -66,6 +66,32 @@ test "keeps every reading, or names the first bad line" (first: Power, rest: Lis
   expect powers(text).map(power => power.to_int(:floor)) == expected
 }
 
+type Filler = reading | note_on_two_lines | empty_line | spaces | commas
+
+// The proofs take each row's line from the csv library, so this counts the lines for itself.
+test "a rejection's line is the one that an editor shows" (fillers: List<Filler>, is_crlf: Bool) {
+  var lines: List<Text> = ["\u{feff}note,watts,secs", ",200,0"]
+  for index, filler in fillers {
+    match filler {
+      :reading => lines.push(",200,{index + 1}")
+      :note_on_two_lines => lines.extend([`"a`, `b",200,` + "{index + 1}"])
+      :empty_line => lines.push("")
+      :spaces => lines.push("  ")
+      :commas => lines.push(",,")
+    }
+  }
+
+  bad_rows: List<(Text, Problem)> = [
+    (",200,0", :not_later),
+    (",-1,99999", :negative_power),
+    (`"a,200,99999`, :not_csv),
+  ]
+  for (bad_row, problem) in bad_rows {
+    text = (lines + [bad_row, ",-1,0", ""]).join(if is_crlf { "\r\n" } else { "\n" })
+    expect parse(text) fails ReadError.bad_line(lines.size + 1, problem)
+  }
+}
+
 test "a damaged file doesn't crash or hang the reader" (position: u16, new_byte: u8?) {
   var input =
     copy "time,power,note\n2027-01-07T09:30:00Z,200.5,\"a\"\n2027-01-07T09:30:02Z,,\n".bytes
