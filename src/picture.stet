@@ -35,14 +35,38 @@ fn top_of(second: Size) -> Int {
 }
 
 fn Layout.bottom(self) -> Int { top_of(@seconds - 1) + row_height }
+fn Layout.captions_top(self) -> Int { @bottom() + axis_height + 8 }
+fn Layout.height(self, captions: Size) -> Int { @captions_top() + captions * caption_height + 16 }
+
+// Every cell can be seen: it has a width, and is inside the picture.
+pub proof fn cells_are_visible(seconds: Size, second: Size, captions: Size) {
+  require second < seconds
+
+  layout = Layout { seconds }
+  claim layout.cell_width() >= 2
+  claim 0 <= layout.left_of(second) <= width - layout.cell_width()
+  claim 0 <= top_of(second) < top_of(second) + row_height <= layout.height(captions)
+}
+
+// No cell covers another: a later one is to the right in the same row, or in a row below.
+pub proof fn cells_are_in_reading_order(seconds: Size, earlier: Size, later: Size) {
+  require earlier < later < seconds
+
+  layout = Layout { seconds }
+  claim if top_of(earlier) == top_of(later) {
+    layout.left_of(earlier) + layout.cell_width() <= layout.left_of(later)
+  } else {
+    top_of(earlier) + row_height <= top_of(later)
+  }
+}
 
 // Passes the SVG to `add` a piece at a time, since it's far larger than the ride.
 pub fn draw<E>(cells: [Color], deepest: [Dip], rider: Rider, add: fn([u8]) fails E) {
   require cells.size > 0
 
   layout = Layout { seconds: cells.size }
-  captions_top = layout.bottom() + axis_height + 8
-  height = captions_top + deepest.size * caption_height + 16
+  captions_top = layout.captions_top()
+  height = layout.height(deepest.size)
   add("""
     <svg xmlns="http://www.w3.org/2000/svg" width="{width}" height="{height}" viewBox="0 0 {width} {height}" font-family="sans-serif" font-size="13" fill="#333">
     <rect width="100%" height="100%" fill="#fff"/>
@@ -64,6 +88,29 @@ pub fn draw<E>(cells: [Color], deepest: [Dip], rider: Rider, add: fn([u8]) fails
   }
 
   add("</svg>\n")
+}
+
+// A claim can't describe what a callback is given, so this gathers what `draw` passes to `add`.
+pub fn pieces(cells: [Color], deepest: [Dip], rider: Rider) -> List<List<u8>> {
+  require cells.size > 0
+
+  // After the piece that opens the strip come the cells, each once and in order, and then its end.
+  spec layout = Layout { seconds: cells.size }
+  claim result.size > cells.size + 1 and result[cells.size + 1] == "</g>\n"
+  claim every second, color in cells { result[second + 1] == cell(layout, second, color).xml() }
+
+  var drawn = List<List<u8>>()
+  draw(cells, deepest, rider, piece => {
+    invariant every second, color in cells {
+      if second + 1 < drawn.size { drawn[second + 1] == cell(layout, second, color).xml() }
+    }
+
+    invariant if drawn.size > cells.size + 1 { drawn[cells.size + 1] == "</g>\n" }
+
+    drawn.push(copy piece)
+  })
+
+  drawn
 }
 
 fn cell(layout: Layout, second: Size, color: Color) -> Html {

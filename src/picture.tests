@@ -1,6 +1,5 @@
 fn svg_of(cells: [Color], deepest: [Dip] = []) -> Text {
-  var svg = List<u8>()
-  draw(cells, deepest, Rider { critical_power: 250, capacity: 20_000 }, piece => svg.extend(piece))
+  svg = pieces(cells, deepest, Rider { critical_power: 250, capacity: 20_000 }).join("")
   svg.into_text() else panic("an SVG is text")
 }
 
