@@ -30,7 +30,57 @@ const exit_bad_ride: u8 = 1
 const exit_cannot_start: u8 = 2
 const exit_output_lost: u8 = 3
 
+// The picture is all that's written. It's never saved over the ride, or for a ride that's refused.
+claim never uses files except [files.read, io.save_with]
+
+claim before io.save_with(path, _, _) {
+  ride_file.parse returned _ and any cli.read<Options>(_, _, _, _, _) returned options {
+    path == options.out.path() and io.is_same_file(options.ride.path(), path) returned false
+  }
+}
+
+spec fn rider_in(options: Options) -> Rider {
+  Rider { critical_power: options.critical_power, capacity: options.capacity }
+}
+
 fn main() -> u8 {
+  // The ride is the one in the file that the command line names.
+  claim before ride_file.parse(text) {
+    any cli.read<Options>(_, _, _, _, _) returned options {
+      any io.read(path, _) returned contents {
+        path == options.ride.path() and text == contents.utf8_lossy()
+      }
+    }
+  }
+
+  // The picture is of that ride, for the rider on the command line.
+  claim before picture.draw(colors, marked, drawn_rider, _) {
+    any cli.read<Options>(_, _, _, _, _) returned options {
+      any ride_file.parse(_) returned ride {
+        rider = rider_in(options)
+        balances = rider.balances(ride.power_by_second())
+        drawn_rider == rider
+          and colors == ramp.cells(balances, rider.capacity)
+          and marked == dips.deepest(balances, rider.capacity)
+      }
+    }
+  }
+
+  // The report is of the same dips.
+  claim before report.dips_text(shown, capacity) {
+    any picture.draw(_, marked, rider, _) returned _ {
+      shown == marked and capacity == rider.capacity
+    }
+  }
+
+  // Success means that the picture was saved and the report printed, and 1 means a bad ride.
+  claim if result == 0 { io.save_with returned _ and picture.draw.calls.size == 1 }
+  claim if result == 0 {
+    any report.dips_text(_, _) returned text { io.printed() == text }
+  }
+
+  claim (result == 1) == (ride_file.parse failed _)
+
   options = cli.read<Options>("wprime") catch e { return cli.report(e) }
   contents = read_ride_file(options) catch e {
     return match e {
