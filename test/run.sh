@@ -12,3 +12,15 @@ code=0
 "$PROGRAM" bad.csv --cp 250 --capacity 20000 -o strip.svg 2> err || code=$?
 test "$code" = 1
 grep -q 'line 2' err
+
+# The proof trusts io.is_same_file to know another name for the ride.
+cp ride.csv before.csv
+ln -s ride.csv soft.svg
+ln ride.csv hard.svg
+for link in soft.svg hard.svg; do
+  code=0
+  "$PROGRAM" ride.csv --cp 250 --capacity 20000 -o "$link" 2> err || code=$?
+  test "$code" = 2
+  grep -q 'would replace the ride file' err
+  cmp before.csv ride.csv
+done
