@@ -130,13 +130,11 @@ fn find_all(balances: [Joules], capacity: Capacity) -> List<Dip> {
     }
 
     invariant every dip in dips { is_one_fall(dip, balances, capacity) }
-    invariant every next in 1..dips.size {
-      peaks_before(dips[next - 1], dips[next].start, balances, capacity)
-    }
-
     invariant after_peak <= second and peak == balance_before(after_peak, balances, capacity)
     invariant dips.size > 0 or (not is_in_dip and peak == capacity and after_peak == second)
-    invariant every at in 0..(dips.first()?.start else second) { balances[at] == capacity }
+
+    // What's known of the seconds since the latest dip's bottom. In the dip, none has swung up from
+    // it. After the dip, none has swung down from the peak.
     invariant if dips.last() is some(dip) {
       if is_in_dip {
         every at in dip.lowest_at..second {

@@ -105,8 +105,6 @@ pub fn pieces(cells: [Color], deepest: [Dip], rider: Rider) -> List<List<u8>> {
       if second + 1 < drawn.size { drawn[second + 1] == cell(layout, second, color).xml() }
     }
 
-    invariant if drawn.size > cells.size + 1 { drawn[cells.size + 1] == "</g>\n" }
-
     drawn.push(copy piece)
   })
 

@@ -84,10 +84,6 @@ proof fn bounds_carry_over(amount: Int, part: Int, share: Int, spare: Int, capac
     <= amount * (whole * capacity + max_error * (capacity + spare))
 
   prove (part + 1) * whole * capacity > amount * share * capacity
-  prove amount * (share * capacity) >= amount * (whole * (capacity - spare) - max_error * capacity)
-  prove part * whole * (capacity + spare) <= amount * share * (capacity + spare)
-  prove amount * (share * (capacity + spare))
-    <= amount * (whole * capacity + max_error * (capacity + spare))
 }
 
 // Returns exp(-rate), where the rate is `numerator / denominator`.
