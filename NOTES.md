@@ -16,10 +16,11 @@
 ## Rules that must always hold
 1. The balance is never above the capacity and never below zero, at any second.
 2. Riding above critical power drains the reserve by the excess, and riding below it never does.
+   Below it the reserve refills, at a rate that comes from the rider's own two numbers.
 3. The strip has exactly one cell for each second from the first timestamp to the last, and a
    second with no reading counts as rest at zero watts.
 4. A reading that isn't later than the one before it, or whose power is negative, is rejected with
-   its line number.
+   its line number. No reading is ever dropped from a ride that's accepted.
 5. Two cells with the same balance get the same color.
 6. The dips that are printed are the deepest, and the ride's lowest balance is never missed.
 7. The picture never replaces the ride file, and a run that's refused leaves an old picture alone.
@@ -31,6 +32,7 @@
 - Dips rank by their lowest balance, and ties go to the earlier. A ride may have fewer than three.
 - Printed joules and percentages are rounded down.
 - An empty power cell is a gap in the recording, so it counts as zero watts.
+- A power below zero is rejected however small it is, but -0 is zero.
 - Blank rows are skipped, but they and the header count toward line numbers.
 - The first bad line rejects the whole ride, and so does a file with no readings.
 - A timestamp with a fraction of a second is rejected, and so is a mix of seconds and dates.

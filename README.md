@@ -28,20 +28,44 @@ It exits with 1 for a bad ride, 2 for a bad command line or a file that it can't
 can't save the picture. NOTES.md gives the recovery formula, and says what counts as one dip.
 
 ## What's proved
-- The balance is never above the capacity or below zero, at any second. A second above critical
-  power drains exactly the excess, down to zero, and a second below it never drains anything. The
-  proof relies on one check that's made at run time: that the exponential is from 0 to 1.
-- There's one balance and one color for each second from the first timestamp to the last. Each
-  reading is used at its own second, and every other second is zero watts.
-- A ride never takes a reading that has negative power, or isn't later than the one before it.
-- Two seconds with the same balance get the same color.
-- The chosen dips are the three deepest that were found, deepest first, and the first of them has
+The proofs are about runs that finish. They don't rule out running out of memory or disk.
+
+- **The balance** is never above the capacity or below zero, at any second. A second above critical
+  power drains exactly the excess, down to zero, and a second below it never drains anything.
+- **Recovery** keeps to the rider's own rate. With r as the watts to spare over the capacity, an easy
+  second leaves from 1 - r to 1 / (1 + r) of what was missing, apart from rounding. For a capacity of
+  up to 100 million joules, it always wins back some of what's missing, and at most a millionth of a
+  joule more than the rider had to spare. This rests on the check below. That the curve between those
+  bounds is the exponential is only tested.
+- **The ride file.** Every row but a header or a blank one becomes one reading, in order. A file
+  with a bad row is rejected with the line of the first one, and any other file that has a reading
+  is accepted. A row is bad if it can't be read, its power is negative, or its timestamp isn't later
+  than the one before it or is written another way. The proof takes the rows and their line numbers
+  from the csv library. Those numbers, and what a header or a cell's text means, are only tested.
+- **The strip** has one balance, one color and one drawn cell for each second from the first
+  timestamp to the last, in order. Each reading is used at its own second, and every other second is
+  zero watts. Two seconds with the same balance get the same color. Each cell's place is inside the
+  picture, at least two pixels wide, and clear of the other cells. Writing that place and color as
+  an SVG `rect` is only tested.
+- **The dips** start, bottom out and end just where NOTES.md says, and none is missed. The chosen
+  ones are the three deepest, deepest first, with ties going to the earlier. The first of them has
   the lowest balance of the whole ride.
+- **The command** draws and reports on the ride and the rider that its command line names. It only
+  succeeds once the picture is saved and the report is printed. It writes no file but the picture,
+  and only after the ride was accepted, and the two names were found to be different files. That a
+  valid command does succeed is only tested.
+
+## What's checked at run time
+The prover can't follow the exponential. So on every call the program checks that exp(-r) is from 0
+to 1, and from 1 - r to 1 / (1 + r) apart from rounding, and it panics if not. Tests try that check
+across the whole range of rates.
 
 ## What's only tested
-- That recovery follows the exponential curve, which is compared with its closed form.
-- Reading the CSV and its numbers, and the line number in a rejection.
-- Where one dip ends and the next starts, and the printed report.
-- The choice of colors, and that the SVG draws each cell once and in order, for up to ten days.
-- That the command passes each of these steps' results to the next.
-- That the picture never replaces the ride file, and is saved whole or not at all.
+- That recovery follows the exponential curve, which is compared with its closed form for riders of
+  up to 1,000 W and a million joules.
+- Recognizing a header, reading a timestamp, and reading and rounding a power or an option.
+- That lines are counted as an editor counts them, and the reason and words of a rejection.
+- The words and numbers of the report, and the warning of a long gap.
+- The choice of colors, each cell's SVG text, and all of the picture around the strip.
+- That the drawn picture reaches the file, for up to ten days, and is saved whole or not at all.
+- That another path or a link to the ride file is seen to be the same file.
