@@ -51,6 +51,14 @@ test "rejects a bad ride, and names the line" with scenarios {
   })
 }
 
+test "a timestamp that's ages out is rejected, and doesn't use up the memory" with scenarios {
+  stderr = "wprime: line 3: the timestamp is more than 366 days after the first one\n"
+  with_ride("0,200\n1,200\n1000000000000,200\n", () => {
+    expect run_command(command) == CommandResult { exit_code: 1, stderr }
+    expect read_file("strip.svg") == "old"
+  })
+}
+
 test "a column that isn't read may be in another encoding" with scenarios {
   with_ride("", () => {
     write_file("ride.csv", concat(["time,power,", [0xb0], "C\n0,200,20\n"]))
