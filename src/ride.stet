@@ -5,6 +5,11 @@ import ./units { Amount, Watts }
 // needs, and keeps the time between two readings from overflowing.
 pub type Timestamp = Int where -1_000_000_000_000 <= it <= 1_000_000_000_000
 
+// Each second takes memory and about 65 bytes of the picture, even in a gap, so one wrong timestamp
+// could otherwise use up the memory or the disk. This still allows a whole season in one file.
+pub const max_days = 366
+pub const max_seconds = max_days * 24 * 60 * 60
+
 pub data Reading { timestamp: Timestamp, power: Watts }
 pub type Refusal = not_later | negative_power | power_too_large
 
@@ -12,6 +17,8 @@ pub type Ride { pub readonly readings: List<Reading> = [] }
   claim every later in 0..@readings.size {
     every earlier in 0..later { @readings[earlier].timestamp < @readings[later].timestamp }
   }
+
+  claim every reading in @readings { reading.timestamp - @readings[0].timestamp <= max_seconds }
 
 pub fn Ride.new() -> Ride { Ride {} }
 
@@ -46,6 +53,9 @@ pub fn Ride.power_by_second(self) -> List<Watts> {
   claim every second, power in result {
     power == 0 or any reading in @readings { reading.timestamp == start + second }
   }
+
+  // No file can ask for more than 32 million seconds, which is about 2 GB of picture.
+  claim result.size <= 32_000_000
 
   first = @readings[0].timestamp
   last = @readings[@readings.size - 1].timestamp
