@@ -9,9 +9,10 @@
   has won back a fifth of what was missing at its lowest point. A later fall is a new dip once it
   accounts for a fifth of what's then missing. Any fall from a full reserve is a dip.
 - **Which file format?** SPEC.md names none. We read CSV.
-- **Should a very long gap be refused?** SPEC.md wants a cell for every second and gives no limit,
-  so a gap of more than a day only gets a warning. Each day adds about 5.5 MB to the picture, and a
-  timestamp that's decades out can use up the memory or the disk.
+- **How long may a ride be?** SPEC.md wants a cell for every second and gives no limit, but each day
+  adds about 5.5 MB to the picture, and decades use up the memory or the disk. We reject a reading
+  that's more than 366 days after the first. Within that, a gap of more than a day only gets a
+  warning, so a date that's a year out still makes a picture of 2 GB. A lower limit would stop that.
 
 ## Rules that must always hold
 1. The balance is never above the capacity and never below zero, at any second.
@@ -24,6 +25,7 @@
 5. Two cells with the same balance get the same color.
 6. The dips that are printed are the deepest, and the ride's lowest balance is never missed.
 7. The picture never replaces the ride file, and a run that's refused leaves an old picture alone.
+8. No timestamp can make a ride longer than 366 days. It's rejected with its line number.
 
 ## Other rules
 - A ride starts with a full reserve, and a cell shows the balance at the end of its second.

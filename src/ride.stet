@@ -11,7 +11,7 @@ pub const max_days = 366
 pub const max_seconds = max_days * 24 * 60 * 60
 
 pub data Reading { timestamp: Timestamp, power: Watts }
-pub type Refusal = not_later | negative_power | power_too_large
+pub type Refusal = not_later | too_late | negative_power | power_too_large
 
 pub type Ride { pub readonly readings: List<Reading> = [] }
   claim every later in 0..@readings.size {
@@ -24,8 +24,9 @@ pub fn Ride.new() -> Ride { Ride {} }
 
 pub fn Ride.add(edit self, timestamp: Timestamp, watts: F64) {
   spec is_later = every reading in old @readings { reading.timestamp < timestamp }
-  claim if not is_later or watts < 0.0 { fails }
-  claim if is_later and watts >= 0.0 and to_watts(watts) is not none { succeeds }
+  spec is_in_time = (old self).has_room_for(timestamp)
+  claim if not is_later or not is_in_time or watts < 0.0 { fails }
+  claim if is_later and is_in_time and watts >= 0.0 and to_watts(watts) is not none { succeeds }
   claim if fails { @readings == old @readings }
   claim if succeeds {
     to_watts(watts) is some(power) and @readings == old @readings + [Reading { timestamp, power }]
@@ -35,10 +36,16 @@ pub fn Ride.add(edit self, timestamp: Timestamp, watts: F64) {
     fail Refusal.not_later
   }
 
+  if not @has_room_for(timestamp) { fail Refusal.too_late }
+
   // The sign is tested before rounding, which would turn a tiny negative power into zero.
   if watts < 0.0 { fail Refusal.negative_power }
   power = to_watts(watts) else fail Refusal.power_too_large
   @readings.push(Reading { timestamp, power })
+}
+
+pub fn Ride.has_room_for(self, timestamp: Timestamp) -> Bool {
+  @readings.is_empty() or timestamp - @readings[0].timestamp <= max_seconds
 }
 
 pub fn to_watts(watts: F64) -> Watts? { Watts.of(try Amount.from_float(watts, :half_even)) }

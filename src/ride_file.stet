@@ -17,6 +17,7 @@ pub table Problem | message: LogLine {
   bad_timestamp   | "expected a timestamp in whole seconds, such as 90 or 2027-01-07T09:30:00Z"
   mixed_clocks    | "the timestamp isn't written in the same way as the first one"
   not_later       | "the timestamp isn't later than the one before it"
+  too_late        | "the timestamp is more than {ride.max_days} days after the first one"
   bad_power       | "the power isn't a number"
   negative_power  | "the power is negative"
   power_too_large | "the power is too large"
@@ -117,6 +118,7 @@ fn Parser.add_reading(edit self, timestamp_cell: Str, power_cell: Str) {
   @ride.add(timestamp, watts) catch refusal {
     fail match refusal {
       :not_later => Problem.not_later
+      :too_late => Problem.too_late
       :negative_power => Problem.negative_power
       :power_too_large => Problem.power_too_large
     }

@@ -76,8 +76,10 @@ spec fn is_good(rows: [Row], at: Int) -> Bool {
   entry = entry_at(rows, at) else return false
   if at == first_reading(rows) { return true }
 
+  first = entry_at(rows, first_reading(rows)) else return false
   previous = entry_at(rows, at - 1) else return false
-  previous.timestamp < entry.timestamp and previous.notation == entry.notation
+  previous.timestamp < entry.timestamp <= first.timestamp + ride.max_seconds
+    and previous.notation == entry.notation
 }
 
 spec fn are_good_before(rows: [Row], end: Int) -> Bool {
@@ -109,6 +111,7 @@ spec fn Parser.has_read(self, rows: [Row], done: Int) -> Bool {
 // These two describe one step of the parser, in terms of its own state.
 spec fn Parser.can_take(self, entry: Entry) -> Bool {
   (@notation is none or @notation == entry.notation)
+    and @ride.has_room_for(entry.timestamp)
     and every reading in @ride.readings { reading.timestamp < entry.timestamp }
 }
 
