@@ -154,6 +154,19 @@ test "says so when the picture can't be saved" with scenarios {
   })
 }
 
+test "a picture's name that can't even be looked up isn't blamed on the ride" with scenarios {
+  out = each("private/strip.svg", "{"a".repeat(300)}.svg")
+  with_ride("0,300\n", () => {
+    scenarios.main_host().edit_disk(disk => {
+      disk.files["private/strip.svg"] = []
+      disk.denied = ["private/strip.svg"]
+    })
+
+    run = run_command("ride.csv --cp 250 --capacity 20000 -o {out}")
+    expect run.exit_code == 3 and run.stderr.contains("can't save the picture")
+  })
+}
+
 test "whatever fails, the picture is the old one or the new one" with scenarios {
   with_ride("0,300\n5,300\n", () => check_all_or_nothing(command))
 }
