@@ -81,6 +81,18 @@ fn main() -> u8 {
 
   claim (result == 1) == (ride_file.parse failed _)
 
+  // It only gives up for a reason, and the exit code says whose fault that was. 2 is a bad command
+  // line or a ride that can't be read, and 3 is trouble with the output.
+  claim result <= 3
+  claim if result == 2 {
+    cli.read failed _ or io.is_same_file returned true or io.read failed _
+  }
+
+  claim if result == 3 {
+    io.read returned _
+      and (io.is_same_file failed _ or io.save_with failed _ or io.with_stdout failed _)
+  }
+
   options = cli.read<Options>("wprime") catch e { return cli.report(e) }
   contents = read_ride_file(options) catch e {
     return match e {
