@@ -25,7 +25,8 @@ columns may be in any order and others are ignored: call them `timestamp`, `time
 `secs`, and `power` or `watts`. A ride may last up to 366 days.
 
 It exits with 1 for a bad ride, 2 for a bad command line or a file that it can't read, and 3 if it
-can't save the picture. NOTES.md gives the recovery formula, and says what counts as one dip.
+can't save the picture or print the dips. NOTES.md gives the recovery formula, and says what counts
+as one dip.
 
 ## What's proved
 The proofs are about runs that finish. They don't rule out running out of memory or disk.
@@ -53,8 +54,8 @@ The proofs are about runs that finish. They don't rule out running out of memory
   the lowest balance of the whole ride.
 - **The command** draws and reports on the ride and the rider that its command line names. It only
   succeeds once the picture is saved and the report is printed. It writes no file but the picture,
-  and only after the ride was accepted, and the two names were found to be different files. That a
-  valid command does succeed is only tested.
+  and only after the ride was accepted, and the two names were found to be different files. It only
+  gives up for one of the reasons above, and with that reason's exit code.
 
 ## What's checked at run time
 The prover can't follow the exponential. So on every call the program checks that exp(-r) is from 0

@@ -94,11 +94,17 @@ fn main() -> u8 {
   }
 
   options = cli.read<Options>("wprime") catch e { return cli.report(e) }
-  contents = read_ride_file(options) catch e {
-    return match e {
-      cli.Error(mistake) => cli.report(mistake)
-      io.Error(reason) => io.report(exit_cannot_start, "wprime: {reason}")
-    }
+  contents = io.read(options.ride.path()) catch e {
+    return io.report(exit_cannot_start, "wprime: {e}")
+  }
+
+  // The ride has just been read, so if either name can't be looked up, it's the picture's.
+  is_same = io.is_same_file(options.ride.path(), options.out.path()) catch e {
+    return report_unsaved_picture(e)
+  }
+
+  if is_same {
+    return cli.report(cli.invalid("wprime", "--out would replace the ride file"))
   }
 
   // Other encodings only matter in columns that aren't read, such as a header's °C.
@@ -111,7 +117,7 @@ fn main() -> u8 {
   deepest = dips.deepest(balances, rider.capacity)
 
   io.save_with(options.out.path(), add => picture.draw(cells, deepest, rider, add)) catch e {
-    return io.report(exit_output_lost, "wprime: can't save the picture: {e}")
+    return report_unsaved_picture(e)
   }
 
   io.with_stdout(add => add(report.dips_text(deepest, rider.capacity))) catch e {
@@ -121,12 +127,8 @@ fn main() -> u8 {
   0
 }
 
-fn read_ride_file(options: Options) -> List<u8> {
-  if io.is_same_file(options.ride.path(), options.out.path()) {
-    fail cli.invalid("wprime", "--out would replace the ride file")
-  }
-
-  io.read(options.ride.path())
+fn report_unsaved_picture(error: io.Error) -> u8 {
+  io.report(exit_output_lost, "wprime: can't save the picture: {error}")
 }
 
 fn report_bad_ride(error: ReadError) -> u8 {
