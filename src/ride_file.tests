@@ -28,6 +28,10 @@ test "a negative power is rejected however small it is, but minus zero isn't neg
   expect powers("0,-0\n1,-0.00\n2,-0e5\n3,-0E-400\n4,1e-400") == [0, 0, 0, 0, 0]
 }
 
+test "a fraction of a second is rejected even if it's less than a microsecond" {
+  expect parse("2027-01-07T09:30:00.0000001Z,200") fails :bad_line(1, :bad_timestamp)
+}
+
 test "a reading from before the recorder's clock was set doesn't make a ride of decades" {
   expect parse("1970-01-01T00:00:07Z,200\n2027-01-07T09:30:00Z,200") fails :bad_line(2, :too_late)
 }
