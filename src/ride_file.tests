@@ -59,6 +59,28 @@ test "refuses what isn't a ride" {
   expect parse("0,1e300") fails :bad_line(1, :power_too_large)
 }
 
+type Digit = Int where 0 <= it <= 9
+type Zeros = Int where 0 <= it <= 40
+
+test "a timestamp is its whole second if all its decimals are zero, and is otherwise rejected" (
+  zeros_before: Zeros,
+  digit: Digit,
+  zeros_after: Zeros,
+) {
+  decimals = "{"0".repeat(zeros_before)}{digit}{"0".repeat(zeros_after)}"
+  timestamp = each(
+    "1799314200.{decimals}",
+    "2027-01-07T09:30:00.{decimals}Z",
+    "2027-01-07 15:00:00.{decimals}+05:30",
+    "2027-01-07T01:30:00.{decimals}-0800",
+  )
+  if digit == 0 {
+    expect parse("{timestamp},200").readings == [Reading { timestamp: 1_799_314_200, power: 200 }]
+  } else {
+    expect parse("{timestamp},200") fails :bad_line(1, :bad_timestamp)
+  }
+}
+
 type Step = Int where -1 <= it <= 20
 type Power = Int where -2 <= it <= 2000
 
