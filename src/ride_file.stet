@@ -142,8 +142,14 @@ fn parse_timestamp(cell: Str) -> (Timestamp, Notation)? {
   if WholeSeconds.read(cell) is some(seconds) { return (try Timestamp.of(seconds.units), :seconds) }
 
   moment = try time.parse(cell)
-  if moment.micros() % 1_000_000 != 0 { return none }
+  if has_fraction(cell) { return none }
   (try Timestamp.of(moment.seconds()), :date_and_time)
+}
+
+// This reads the text, since `time.parse` drops anything finer than a microsecond.
+fn has_fraction(date_and_time: Str) -> Bool {
+  (_, some(decimals)) = date_and_time.cut('.') else return false
+  decimals.get(decimals.skip(0, "0")) is some('1'..='9')
 }
 
 // A recorder leaves the cell empty when the power meter drops out, which is a gap like any other.
