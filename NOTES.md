@@ -32,6 +32,8 @@
 - At exactly critical power the balance holds. Effort on an empty reserve leaves no debt.
 - A dip starts at the first second of its fall from the highest balance since the dip before.
 - Dips rank by their lowest balance, and ties go to the earlier. A ride may have fewer than three.
+- An easy second rounds the balance up to the next millionth of a joule, so that a long rest fills
+  the reserve. That adds less than 0.004 J in an hour.
 - Printed joules and percentages are rounded down.
 - An empty power cell is a gap in the recording, so it counts as zero watts.
 - A power below zero is rejected however small it is, but -0 is zero.

@@ -62,7 +62,16 @@ fn expect_closed_form(someone: Rider, stretches: Stretches) {
     }
   }
 
-  for second, balance in someone.balances(powers) { expect is_near(balance, expected[second]) }
+  // Each second may round the balance up by a millionth. The floats add a hundredth of that.
+  for second, balance in someone.balances(powers) {
+    millionths_over = F64(balance.units) - expected[second] * 1e6
+    expect -0.01 <= millionths_over / F64(second + 1) <= 1.01
+  }
+}
+
+test "rounding adds at most a millionth of a joule a second, even where it does so every second" {
+  someone = Rider { critical_power: 0.000001, capacity: 5778.796863 }
+  expect_closed_form(someone, [(1000, 30), (0, 30), (0, 64)] + List.filled(78, (0, 127)))
 }
 
 test "matches the closed form for each steady stretch" (stretches: Stretches) {
