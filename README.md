@@ -28,6 +28,9 @@ It exits with 1 for a bad ride, 2 for a bad command line or a file that it can't
 can't save the picture or print the dips. NOTES.md gives the recovery formula, and says what counts
 as one dip.
 
+The picture is written to a hidden file beside it, which is then renamed. If you stop a run partway,
+that file stays until the next time that you save a picture of the same name.
+
 ## What's proved
 The proofs are about runs that finish. They don't rule out running out of memory or disk.
 
@@ -53,9 +56,9 @@ The proofs are about runs that finish. They don't rule out running out of memory
   ones are the three deepest, deepest first, with ties going to the earlier. The first of them has
   the lowest balance of the whole ride.
 - **The command** draws and reports on the ride and the rider that its command line names. It only
-  succeeds once the picture is saved and the report is printed. It writes no file but the picture,
+  succeeds once the picture is saved and the report is printed. It saves no file but the picture,
   and only after the ride was accepted, and the two names were found to be different files. It only
-  gives up for one of the reasons above, and with that reason's exit code.
+  gives up with 1, 2 or 3, each for the reason given above. A signal or a closed pipe can end it too.
 
 ## What's checked at run time
 The prover can't follow the exponential. So on every call the program checks that exp(-r) is from 0
@@ -66,8 +69,9 @@ across the whole range of rates.
 - That recovery follows the exponential curve, which is compared with its closed form for riders of
   up to 1,000 W and a million joules.
 - Recognizing a header, reading a timestamp, and reading and rounding a power or an option.
-- That lines are counted as an editor counts them, and the reason and words of a rejection.
+- That lines are counted as an editor counts them, and that a rejection is printed with its line and
+  the right reason.
 - The words and numbers of the report, and the warning of a long gap.
-- The choice of colors, each cell's SVG text, and all of the picture around the strip.
+- Which color a balance gets, each cell's SVG text, and all of the picture around the strip.
 - That the drawn picture reaches the file, for up to ten days, and is saved whole or not at all.
 - That another path or a link to the ride file is seen to be the same file.
