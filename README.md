@@ -22,7 +22,7 @@ It prints the following, with times counted from the first reading:
 The ride file is CSV, with a timestamp and a power in watts in each row. Timestamps are either whole
 seconds, or dates and times such as `2027-01-07T09:30:00Z`. A header is optional. With one, the
 columns may be in any order and others are ignored: call them `timestamp`, `time`, `seconds` or
-`secs`, and `power` or `watts`. A ride may last up to 366 days.
+`secs`, and `power` or `watts`. A ride may last up to 21 days.
 
 It exits with 1 for a bad ride, 2 for a bad command line or a file that it can't read, and 3 if it
 can't save the picture or print the dips. NOTES.md gives the recovery formula, and says what counts
@@ -44,7 +44,7 @@ The proofs are about runs that finish. They don't rule out running out of memory
 - **The ride file.** Every row but a header or a blank one becomes one reading, in order. A file
   with a bad row is rejected with the line of the first one, and any other file that has a reading
   is accepted. A row is bad if it can't be read, its power is negative, or its timestamp isn't later
-  than the one before it, is written another way, or is more than 366 days after the first. The
+  than the one before it, is written another way, or is more than 21 days after the first. The
   proof takes the rows and their line numbers from the csv library. Those numbers, and what a header
   or a cell's text means, are only tested.
 - **The strip** has one balance, one color and one drawn cell for each second from the first
@@ -73,5 +73,5 @@ across the whole range of rates.
   the right reason.
 - The words and numbers of the report, and the warning of a long gap.
 - Which color a balance gets, each cell's SVG text, and all of the picture around the strip.
-- That the drawn picture reaches the file, for up to ten days, and is saved whole or not at all.
+- That the drawn picture reaches the file, for up to 21 days, and is saved whole or not at all.
 - That another path or a link to the ride file is seen to be the same file.

@@ -138,7 +138,7 @@ fn report_bad_ride(error: ReadError) -> u8 {
   }
 }
 
-// One wrong timestamp can add months of cells. The strip has to include them, so this only tells
+// One wrong timestamp can add weeks of cells. The strip has to include them, so this only tells
 // the coach why the run is taking so long.
 fn warn_of_long_gaps(ride: Ride) {
   for gap in ride.gaps_longer_than(seconds_per_day) {

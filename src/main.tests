@@ -51,9 +51,15 @@ test "rejects a bad ride, and names the line" with scenarios {
   })
 }
 
-test "a timestamp that's ages out is rejected, and doesn't use up the memory" with scenarios {
-  stderr = "wprime: line 3: the timestamp is more than 366 days after the first one\n"
-  with_ride("0,200\n1,200\n1000000000000,200\n", () => {
+test "a reading after 21 days is rejected, and doesn't use up the memory" with scenarios {
+  ride = each(
+    "100,300\n101,300\n1814501,300\n",
+    "100,300\n101,300\n1814501,\n",
+    "time,power\n2027-01-07T09:30:00Z,300\n2028-01-07T09:30:01Z,300\n",
+    "0,200\n1,200\n1000000000000,200\n",
+  )
+  stderr = "wprime: line 3: the timestamp is more than 21 days after the first one\n"
+  with_ride(ride, () => {
     expect run_command(command) == CommandResult { exit_code: 1, stderr }
     expect read_file("strip.svg") == "old"
   })

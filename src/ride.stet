@@ -6,8 +6,8 @@ import ./units { Amount, Watts }
 pub type Timestamp = Int where -1_000_000_000_000 <= it <= 1_000_000_000_000
 
 // Each second takes memory and about 65 bytes of the picture, even in a gap, so one wrong timestamp
-// could otherwise use up the memory or the disk. This still allows a whole season in one file.
-pub const max_days = 366
+// could otherwise use up the memory or the disk.
+pub const max_days = 21
 pub const max_seconds = max_days * 24 * 60 * 60
 
 pub data Reading { timestamp: Timestamp, power: Watts }
@@ -18,7 +18,7 @@ pub type Ride { pub readonly readings: List<Reading> = [] }
     every earlier in 0..later { @readings[earlier].timestamp < @readings[later].timestamp }
   }
 
-  claim every reading in @readings { reading.timestamp - @readings[0].timestamp <= max_seconds }
+  claim every reading in @readings { reading.timestamp - @readings[0].timestamp <= 1_814_400 }
 
 pub fn Ride.new() -> Ride { Ride {} }
 
@@ -61,8 +61,8 @@ pub fn Ride.power_by_second(self) -> List<Watts> {
     power == 0 or any reading in @readings { reading.timestamp == start + second }
   }
 
-  // No file can ask for more than 32 million seconds, which is about 2 GB of picture.
-  claim result.size <= 32_000_000
+  // No file can ask for more than 21 days, which is about 120 MB of picture.
+  claim result.size <= 1_814_401
 
   first = @readings[0].timestamp
   last = @readings[@readings.size - 1].timestamp

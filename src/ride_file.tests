@@ -36,10 +36,10 @@ test "a reading from before the recorder's clock was set doesn't make a ride of 
   expect parse("1970-01-01T00:00:07Z,200\n2027-01-07T09:30:00Z,200") fails :bad_line(2, :too_late)
 }
 
-test "a ride may last 366 days, counted from its first reading and not from the latest" {
-  start = "2028-01-01T00:00:00Z,200\n2028-07-01T00:00:00Z,200\n"
-  expect parse(start + "2029-01-01T00:00:00Z,200").readings.size == 3
-  expect parse(start + "2029-01-01T00:00:01Z,200") fails :bad_line(3, :too_late)
+test "a ride may last 21 days, counted from its first reading and not from the latest" {
+  start = "2028-01-01T00:00:00Z,200\n2028-01-12T00:00:00Z,200\n"
+  expect parse(start + "2028-01-22T00:00:00Z,200").readings.size == 3
+  expect parse(start + "2028-01-22T00:00:01Z,200") fails :bad_line(3, :too_late)
 }
 
 test "refuses what isn't a ride" {

@@ -70,6 +70,7 @@ spec fn entry_at(rows: [Row], at: Int) -> Entry? {
   entry_in((try rows.get(at)).cells, try columns_of(rows))
 }
 
+// The 21 days are written out, so that the proof also checks the code's own limit.
 spec fn is_good(rows: [Row], at: Int) -> Bool {
   if at < first_reading(rows) { return columns_of(rows) is not none }
 
@@ -78,7 +79,7 @@ spec fn is_good(rows: [Row], at: Int) -> Bool {
 
   first = entry_at(rows, first_reading(rows)) else return false
   previous = entry_at(rows, at - 1) else return false
-  previous.timestamp < entry.timestamp <= first.timestamp + ride.max_seconds
+  previous.timestamp < entry.timestamp <= first.timestamp + 1_814_400
     and previous.notation == entry.notation
 }
 
