@@ -10,7 +10,9 @@ pub type Timestamp = Int where -1_000_000_000_000 <= it <= 1_000_000_000_000
 pub const max_days = 21
 pub const max_seconds = max_days * 24 * 60 * 60
 
-pub data Reading { timestamp: Timestamp, power: Watts }
+// A reading has no power if the meter dropped out, which isn't the same as a written 0.
+pub data Reading { timestamp: Timestamp, power: Watts? }
+
 pub type Refusal = not_later | too_late | negative_power | power_too_large
 
 pub type Ride { pub readonly readings: List<Reading> = [] }
@@ -22,14 +24,19 @@ pub type Ride { pub readonly readings: List<Reading> = [] }
 
 pub fn Ride.new() -> Ride { Ride {} }
 
-pub fn Ride.add(edit self, timestamp: Timestamp, watts: F64) {
+pub fn Ride.add(edit self, timestamp: Timestamp, watts: F64?) {
   spec is_later = every reading in old @readings { reading.timestamp < timestamp }
   spec is_in_time = (old self).has_room_for(timestamp)
-  claim if not is_later or not is_in_time or watts < 0.0 { fails }
-  claim if is_later and is_in_time and watts >= 0.0 and to_watts(watts) is not none { succeeds }
+  spec power = if watts is some(number) { to_watts(number) } else { none }
+  claim if not is_later or not is_in_time or (watts is some(number) and number < 0.0) { fails }
+  claim if is_later and is_in_time {
+    if watts is none or (watts is some(number) and number >= 0.0 and power is not none) { succeeds }
+  }
+
   claim if fails { @readings == old @readings }
   claim if succeeds {
-    to_watts(watts) is some(power) and @readings == old @readings + [Reading { timestamp, power }]
+    (power is none) == (watts is none)
+      and @readings == old @readings + [Reading { timestamp, power }]
   }
 
   if @readings.last() is some(previous) and timestamp <= previous.timestamp {
@@ -38,10 +45,13 @@ pub fn Ride.add(edit self, timestamp: Timestamp, watts: F64) {
 
   if not @has_room_for(timestamp) { fail Refusal.too_late }
 
+  @readings.push(Reading { timestamp, power: watts.map(number => checked_power(number)) })
+}
+
+fn checked_power(watts: F64) -> Watts {
   // The sign is tested before rounding, which would turn a tiny negative power into zero.
   if watts < 0.0 { fail Refusal.negative_power }
-  power = to_watts(watts) else fail Refusal.power_too_large
-  @readings.push(Reading { timestamp, power })
+  to_watts(watts) else fail Refusal.power_too_large
 }
 
 pub fn Ride.has_room_for(self, timestamp: Timestamp) -> Bool {
@@ -50,13 +60,13 @@ pub fn Ride.has_room_for(self, timestamp: Timestamp) -> Bool {
 
 pub fn to_watts(watts: F64) -> Watts? { Watts.of(try Amount.from_float(watts, :half_even)) }
 
-// Returns the power for each second of the ride. A second with no reading is rest, at zero watts.
+// Returns the power for each second of the ride. A second with none is rest, at zero watts.
 pub fn Ride.power_by_second(self) -> List<Watts> {
   require @readings.size > 0
 
   spec start = @readings[0].timestamp
   claim result.size == @readings[@readings.size - 1].timestamp - start + 1
-  claim every reading in @readings { result[reading.timestamp - start] == reading.power }
+  claim every reading in @readings { result[reading.timestamp - start] == (reading.power else 0) }
   claim every second, power in result {
     power == 0 or any reading in @readings { reading.timestamp == start + second }
   }
@@ -68,7 +78,7 @@ pub fn Ride.power_by_second(self) -> List<Watts> {
   last = @readings[@readings.size - 1].timestamp
   rest: Watts = 0
   var powers = List.filled(last - first + 1, rest)
-  for reading in @readings { powers[reading.timestamp - first] = reading.power }
+  for reading in @readings { powers[reading.timestamp - first] = reading.power else rest }
 
   powers
 }

@@ -153,12 +153,16 @@ fn has_fraction(date_and_time: Str) -> Bool {
 }
 
 // A recorder leaves the cell empty when the power meter drops out, which is a gap like any other.
-fn parse_watts(cell: Str) -> F64 {
+fn parse_watts(cell: Str) -> F64? {
   claim if succeeds {
-    if cell.is_empty() { result == 0.0 } else { cell.to_float() == result }
+    if cell.is_empty() {
+      result is none
+    } else {
+      result is some(watts) and cell.to_float() == watts
+    }
   }
 
-  if cell.is_empty() { return 0.0 }
+  if cell.is_empty() { return none }
   watts = cell.to_float() else fail Problem.bad_power
 
   // As a float, -1e-400 can't be told from -0.

@@ -8,6 +8,11 @@ test "reads rows with or without a header" {
   expect powers("hr,power,secs\n140,200,1\n141,,2\n142,220,3\n") == [200, 0, 220]
 }
 
+test "an empty cell has no power, but a written zero is one" {
+  ride = parse("0,\n1,0\n2, \n3,-0\n4,\"\"\n5,1e-9")
+  expect ride.readings.map(reading => reading.power) == [none, 0, none, 0, none, 0]
+}
+
 test "reads dates and times, across midnight and a change of offset" {
   expect powers("2026-12-31T23:59:59Z,100\n2027-01-01T01:00:01.000+01:00,200") == [100, 0, 200]
 }

@@ -51,12 +51,13 @@ fn only_column(header: [Text], names: [Text]) -> Size? {
   header.find_where(cell => is_named(cell, names))
 }
 
-data Entry { timestamp: Timestamp, notation: Notation, power: Watts }
+data Entry { timestamp: Timestamp, notation: Notation, power: Watts? }
 
 // What a row's two cells say, or none if either can't be read or the power is negative.
 fn entry_of(timestamp_cell: Str, power_cell: Str) -> Entry? {
   (timestamp, notation) = try parse_timestamp(timestamp_cell)
-  watts = parse_watts(power_cell) catch _ { return none }
+  written = parse_watts(power_cell) catch _ { return none }
+  watts = written else return Entry { timestamp, notation, power: none }
   if watts < 0.0 { return none }
   Entry { timestamp, notation, power: try ride.to_watts(watts) }
 }
