@@ -24,6 +24,10 @@ seconds, or dates and times such as `2027-01-07T09:30:00Z`. A header is optional
 columns may be in any order and others are ignored: call them `timestamp`, `time`, `seconds` or
 `secs`, and `power` or `watts`. A ride may last up to 21 days.
 
+A second with no row or an empty power cell counts as rest. If a ride has at least 10 such gaps, and
+one for every 20 seconds that have a power, a warning on standard error says that the dips may be
+too shallow. More than a day with no rows gets a warning too.
+
 It exits with 1 for a bad ride, 2 for a bad command line or a file that it can't read, and 3 if it
 can't save the picture or print the dips. NOTES.md gives the recovery formula, and says what counts
 as one dip.
@@ -71,7 +75,7 @@ across the whole range of rates.
 - Recognizing a header, reading a timestamp, and reading and rounding a power or an option.
 - That lines are counted as an editor counts them, and that a rejection is printed with its line and
   the right reason.
-- The words and numbers of the report, and the warning of a long gap.
+- The words and numbers of the report, and the warnings of a long gap and a sparse recording.
 - Which color a balance gets, each cell's SVG text, and all of the picture around the strip.
 - That the drawn picture reaches the file, for up to 21 days, and is saved whole or not at all.
 - That another path or a link to the ride file is seen to be the same file.

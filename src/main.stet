@@ -1,6 +1,7 @@
 // The command line. This is the only module that reads or writes anything.
 import cli
 import io
+import ./coverage
 import ./dips
 import ./picture
 import ./ramp
@@ -110,6 +111,7 @@ fn main() -> u8 {
   // Other encodings only matter in columns that aren't read, such as a header's °C.
   ride = ride_file.parse(contents.utf8_lossy()) catch e { return report_bad_ride(e) }
   warn_of_long_gaps(ride)
+  warn_if_sparse(ride)
 
   rider = Rider { critical_power: options.critical_power, capacity: options.capacity }
   balances = rider.balances(ride.power_by_second())
@@ -146,4 +148,9 @@ fn warn_of_long_gaps(ride: Ride) {
     start = report.elapsed(gap.start)
     io.print_error("wprime: warning: a gap of {days} starts at {start}, so check the timestamps")
   }
+}
+
+fn warn_if_sparse(ride: Ride) {
+  measured = coverage.measure(ride)
+  if measured.is_sparse() { io.print_error(report.sparse_warning(measured)) }
 }

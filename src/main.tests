@@ -65,6 +65,75 @@ test "a reading after 21 days is rejected, and doesn't use up the memory" with s
   })
 }
 
+// A row every `step` seconds, from 0 to `last`.
+fn steady_ride(watts: Int, step: Int, last: Int) -> Text {
+  require step > 0
+
+  var text = ""
+  for second in 0..=last by step { text.add("{second},{watts}\n") }
+  text
+}
+
+fn sparse_warning(share: Str) -> Text {
+  "wprime: warning: {share} seconds have no power and count as rest, so the dips may be too shallow\n"
+}
+
+test "warns of a recording that only has every fifth second" with scenarios {
+  stdout = "Deepest dips:\n1. starts at 0:00:00, lowest 16,931 J (84%) at 0:09:55\n"
+  with_ride(steady_ride(400, 5, 595), () => {
+    expect run_command(command) == CommandResult { stdout, stderr: sparse_warning("476 of 596") }
+  })
+}
+
+// Nineteen seconds, in which every other one has `cell` for its power, from the first to the last.
+fn alternating_ride(cell: Str) -> Text {
+  var text = ""
+  for second in 0..=18 {
+    text.add("{second},{if second % 2 == 0 { cell } else { "450" }}\n")
+  }
+
+  text
+}
+
+test "ten empty cells get a warning, and otherwise do just what ten zeros do" with scenarios {
+  stdout = "Deepest dips:\n1. starts at 0:00:01, lowest 18,286 J (91%) at 0:00:17\n"
+  with_ride(alternating_ride("0"), () => {
+    expect run_command(command) == CommandResult { stdout }
+    picture_of_zeros = read_file("strip.svg")
+
+    write_file("ride.csv", alternating_ride(""))
+    write_file("strip.svg", "old")
+    expect run_command(command) == CommandResult { stdout, stderr: sparse_warning("10 of 19") }
+    expect read_file("strip.svg") == picture_of_zeros
+  })
+}
+
+test "nine gaps get no warning" with scenarios {
+  stdout = "Deepest dips:\n1. starts at 0:00:00, lowest 18,108 J (90%) at 0:00:18\n"
+  with_ride(steady_ride(450, 2, 18), () => {
+    expect run_command(command) == CommandResult { stdout }
+  })
+}
+
+// The picture can't be saved, which keeps this quick and shows that the warnings don't wait for it.
+test "the warning of a sparse recording comes once, after those of long gaps" with scenarios {
+  with_ride(steady_ride(250, 2, 18) + "90000,250\n180000,250\n", () => {
+    run = run_command("ride.csv --cp 250 --capacity 20000 -o nowhere/strip.svg")
+    expect run.stderr.cut_text("wprime: can't save").0 == """
+      wprime: warning: a gap of 1 day starts at 0:00:19, so check the timestamps
+      wprime: warning: a gap of 1 day starts at 25:00:01, so check the timestamps
+      {sparse_warning("179,989 of 180,001")}
+      """
+  })
+}
+
+test "a rejected ride gets no warning" with scenarios {
+  stderr = "wprime: line 122: the power is negative\n"
+  with_ride(steady_ride(400, 5, 595) + "90000,400\n90001,-1\n", () => {
+    expect run_command(command) == CommandResult { exit_code: 1, stderr }
+  })
+}
+
 test "a column that isn't read may be in another encoding" with scenarios {
   with_ride("", () => {
     write_file("ride.csv", concat(["time,power,", [0xb0], "C\n0,200,20\n"]))

@@ -1,4 +1,5 @@
 // Puts times, balances and dips into words.
+import ./coverage { Coverage }
 import ./dips { Dip }
 import ./reserve { Capacity }
 import ./units { Joules }
@@ -15,6 +16,11 @@ pub fn describe(dip: Dip, capacity: Capacity) -> Text {
   percent = 100.mul_div(dip.lowest.units, capacity.units, :floor)
     else panic("a balance is no more than the capacity")
   "starts at {elapsed(dip.start)}, lowest {joules(dip.lowest)} ({percent}%) at {elapsed(dip.lowest_at)}"
+}
+
+pub fn sparse_warning(coverage: Coverage) -> Text {
+  share = "{coverage.missing_seconds.with_commas()} of {coverage.seconds.with_commas()} seconds"
+  "wprime: warning: {share} have no power and count as rest, so the dips may be too shallow"
 }
 
 // Rounds down, so that a rider is never shown more than they had.

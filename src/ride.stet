@@ -83,6 +83,20 @@ pub fn Ride.power_by_second(self) -> List<Watts> {
   powers
 }
 
+// Returns whether each second of the ride has a power. A written 0 is one.
+pub fn Ride.has_power_by_second(self) -> List<Bool> {
+  require @readings.size > 0
+
+  first = @readings[0].timestamp
+  last = @readings[@readings.size - 1].timestamp
+  var has_power = List.filled(last - first + 1, false)
+  for reading in @readings {
+    has_power[reading.timestamp - first] = reading.power is not none
+  }
+
+  has_power
+}
+
 // A stretch with no readings. `start` counts from the start of the ride.
 pub data Gap { start: Size, seconds: Size }
 

@@ -1,0 +1,29 @@
+// How much of a ride the recorder caught, and whether that's too little to trust the dips.
+import ./ride { Ride }
+
+const min_gaps = 10
+const max_recorded_seconds_per_gap = 20
+
+// A gap is an unbroken run of seconds with no power, and may open or close the ride.
+pub data Coverage { seconds: Size, missing_seconds: Size, gaps: Size }
+
+pub fn measure(ride: Ride) -> Coverage {
+  require ride.readings.size > 0
+
+  has_power = ride.has_power_by_second()
+  var missing_seconds = 0, gaps = 0
+  for second, is_recorded in has_power {
+    if is_recorded { continue }
+
+    missing_seconds += 1
+    if second == 0 or has_power[second - 1] { gaps += 1 }
+  }
+
+  Coverage { seconds: has_power.size, missing_seconds, gaps }
+}
+
+// This goes by the number of gaps and not their length, since a long stop really is rest.
+pub fn Coverage.is_sparse(self) -> Bool {
+  recorded_seconds = @seconds - @missing_seconds
+  @gaps >= min_gaps and recorded_seconds <= @gaps * max_recorded_seconds_per_gap
+}
