@@ -59,6 +59,10 @@ The proofs are about runs that finish. They don't rule out running out of memory
 - **The dips** start, bottom out and end just where NOTES.md says, and none is missed. The chosen
   ones are the three deepest, deepest first, with ties going to the earlier. The first of them has
   the lowest balance of the whole ride.
+- **A sparse recording,** as NOTES.md defines it, always gets its warning, once and after any of
+  long gaps. No other ride does, so a ride with a power for every second never does, and nor does a
+  rejected one. The counts of seconds that it's given are exact, and an empty cell is never taken
+  for a 0. Its wording is only tested, and it's lost if standard error can't be written.
 - **The command** draws and reports on the ride and the rider that its command line names. It only
   succeeds once the picture is saved and the report is printed. It saves no file but the picture,
   and only after the ride was accepted, and the two names were found to be different files. It only
@@ -75,7 +79,7 @@ across the whole range of rates.
 - Recognizing a header, reading a timestamp, and reading and rounding a power or an option.
 - That lines are counted as an editor counts them, and that a rejection is printed with its line and
   the right reason.
-- The words and numbers of the report, and the warnings of a long gap and a sparse recording.
+- The words and numbers of the report, the wording of the warnings, and when a long gap gets one.
 - Which color a balance gets, each cell's SVG text, and all of the picture around the strip.
 - That the drawn picture reaches the file, for up to 21 days, and is saved whole or not at all.
 - That another path or a link to the ride file is seen to be the same file.

@@ -7,12 +7,36 @@ const max_recorded_seconds_per_gap = 20
 // A gap is an unbroken run of seconds with no power, and may open or close the ride.
 pub data Coverage { seconds: Size, missing_seconds: Size, gaps: Size }
 
+pub spec fn missing_before(ride: Ride, end: Int) -> Int {
+  range_list(0, end).count(second => not ride.has_power_at(second))
+}
+
+// Each gap is counted at its first second.
+spec fn gaps_before(ride: Ride, end: Int) -> Int {
+  range_list(0, end).count(second => {
+    not ride.has_power_at(second) and (second == 0 or ride.has_power_at(second - 1))
+  })
+}
+
+// The owner's rule, with its numbers written out so that the proof also checks the constants.
+pub spec fn needs_warning(ride: Ride) -> Bool {
+  gaps = gaps_before(ride, ride.seconds())
+  gaps >= 10 and 20 * gaps >= ride.seconds() - missing_before(ride, ride.seconds())
+}
+
 pub fn measure(ride: Ride) -> Coverage {
   require ride.readings.size > 0
+
+  claim result.seconds == ride.seconds()
+  claim result.missing_seconds == missing_before(ride, ride.seconds())
+  claim result.gaps == gaps_before(ride, ride.seconds())
+  claim result.is_sparse() == needs_warning(ride)
 
   has_power = ride.has_power_by_second()
   var missing_seconds = 0, gaps = 0
   for second, is_recorded in has_power {
+    invariant missing_seconds == missing_before(ride, second) and gaps == gaps_before(ride, second)
+
     if is_recorded { continue }
 
     missing_seconds += 1

@@ -74,6 +74,16 @@ fn main() -> u8 {
     }
   }
 
+  // Each accepted ride, and no other, is checked once for being sparse, after its long gaps.
+  claim warn_if_sparse.calls.size <= 1
+  claim after ride_file.parse(_) returned ride { warn_if_sparse(ride) returned _ }
+  claim before warn_if_sparse(ride) {
+    warn_of_long_gaps(ride) returned _
+      and any ride_file.parse(_) returned accepted { ride == accepted }
+  }
+
+  claim never uses report.sparse_warning except [warn_if_sparse]
+
   // Success means that the picture was saved and the report printed, and 1 means a bad ride.
   claim if result == 0 { io.save_with returned _ and picture.draw.calls.size == 1 }
   claim if result == 0 {
@@ -151,6 +161,16 @@ fn warn_of_long_gaps(ride: Ride) {
 }
 
 fn warn_if_sparse(ride: Ride) {
+  require ride.readings.size > 0
+
+  claim io.print_error.calls.size == Int(coverage.needs_warning(ride))
+  claim before io.print_error(text) { text == report.sparse_warning(coverage.measure(ride)) }
+
+  // A coach is never told to doubt a complete recording.
+  claim if every second in 0..ride.seconds() { ride.has_power_at(second) } {
+    io.print_error never called
+  }
+
   measured = coverage.measure(ride)
   if measured.is_sparse() { io.print_error(report.sparse_warning(measured)) }
 }

@@ -83,9 +83,23 @@ pub fn Ride.power_by_second(self) -> List<Watts> {
   powers
 }
 
+pub spec fn Ride.seconds(self) -> Int {
+  last = @readings.last() else return 0
+  last.timestamp - @readings[0].timestamp + 1
+}
+
+pub spec fn Ride.has_power_at(self, second: Int) -> Bool {
+  any reading in @readings {
+    reading.timestamp == @readings[0].timestamp + second and reading.power is not none
+  }
+}
+
 // Returns whether each second of the ride has a power. A written 0 is one.
 pub fn Ride.has_power_by_second(self) -> List<Bool> {
   require @readings.size > 0
+
+  claim result.size == @seconds()
+  claim every second in 0..result.size { result[second] == @has_power_at(second) }
 
   first = @readings[0].timestamp
   last = @readings[@readings.size - 1].timestamp
