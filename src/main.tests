@@ -1,5 +1,6 @@
 // These tests run the real main on a simulated machine.
 import server/scenarios { CommandResult, check_all_or_nothing, read_file, run_command, write_file }
+import ./readback
 
 const command = "ride.csv --cp 250 --capacity 20000 -o strip.svg"
 
@@ -211,6 +212,23 @@ test "the picture is for the rider on the command line" with scenarios {
     svg = read_file("strip.svg") else panic("no picture")
     expect svg.contains("Critical power 200 W") and svg.contains("full, 8,000 J")
     expect svg.contains(">starts at 0:00:00, lowest 0 J (0%) at 0:00:03<")
+  })
+}
+
+test "the picture marks each printed dip with its rank, and has a caption for it" with scenarios {
+  stdout = """
+    Deepest dips:
+    1. starts at 0:03:20, lowest 4,584 J (22%) at 0:03:20
+    2. starts at 0:08:20, lowest 9,632 J (48%) at 0:08:20
+    3. starts at 0:00:00, lowest 15,000 J (75%) at 0:00:00
+
+    """
+  with_ride("0,5250\n200,15250\n500,10250\n520,0\n", () => {
+    expect run_command(command) == CommandResult { stdout }
+    svg = read_file("strip.svg") else panic("no picture")
+    expect readback.markers(svg).map(badge => badge.text) == ["3", "1", "2"]
+    expect readback.captions(svg).map(caption => "{caption.text[..2]}") == ["1.", "2.", "3."]
+    readback.expect_marks_match(svg, stdout)
   })
 }
 

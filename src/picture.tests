@@ -1,21 +1,10 @@
+import ./readback { attribute, number, strip_lines }
+import ./units { Watts }
+
 fn svg_of(cells: [Color], deepest: [Dip] = []) -> Text {
   svg = pieces(cells, deepest, Rider { critical_power: 250, capacity: 20_000 }).join("")
   svg.into_text() else panic("an SVG is text")
 }
-
-fn strip_lines(svg: Str) -> List<Text> {
-  lines = svg.lines()
-  start = lines.find_where(line => line.starts_with(`<g id="strip"`)) else panic("no strip")
-  size = lines[start..].find_where(line => line == "</g>") else panic("the strip doesn't end")
-  lines[start + 1..start + size].map(line => "{line}")
-}
-
-fn attribute(line: Str, name: Str) -> Str {
-  (_, some(rest)) = line.cut_text(" {name}=\"") else panic("no such attribute")
-  rest.cut('"').0
-}
-
-fn number(line: Str, name: Str) -> Int { attribute(line, name).to_int() else panic("not a number") }
 
 // No two seconds get the same color, so a cell that's out of place is noticed.
 fn numbered(seconds: Size) -> List<Color> {
@@ -73,4 +62,21 @@ test "a dip is marked from its start to its lowest point, across the end of a ro
 
   expect svg.contains(`<circle cx="` + "{number(cells[610], "x") + 1}")
   expect svg.contains(">starts at 0:09:50, lowest 5,000 J (25%) at 0:10:10<")
+}
+
+type Second = Int where 0 <= it < 1300
+type Length = Int where 1 <= it <= 100
+type Efforts = List<(Second, Length)> where it.size <= 6
+
+test "the marks and captions agree with the report" (efforts: Efforts, last: Second) {
+  var powers: List<Watts> = List.filled(last + 1, 0)
+  for (start, length) in efforts {
+    powers.grow_to(start + length, 0)
+    for second in start..start + length { powers[second] = 500 }
+  }
+
+  rider = Rider { critical_power: 250, capacity: 20_000 }
+  deepest = dips.deepest(rider.balances(powers), rider.capacity)
+  svg = svg_of(numbered(powers.size), deepest)
+  readback.expect_marks_match(svg, report.dips_text(deepest, rider.capacity))
 }
