@@ -232,6 +232,20 @@ test "the picture marks each printed dip with its rank, and has a caption for it
   })
 }
 
+test "the picture's time labels stand at the times that they name" with scenarios {
+  stdout = "Deepest dips:\n1. starts at 0:11:00, lowest 16,000 J (80%) at 0:11:00\n"
+  with_ride("0,250\n660,4250\n1300,0\n", () => {
+    expect run_command(command) == CommandResult { stdout }
+    svg = read_file("strip.svg") else panic("no picture")
+    expect readback.row_labels(svg).map(label => label.text) == ["0:00:00", "0:10:00", "0:20:00"]
+
+    left = readback.number(readback.strip_lines(svg)[60], "x")
+    expect readback.minute_labels(svg).any(label => label.text == "+1 min" and label.x == left)
+    readback.expect_times_match(svg)
+    readback.expect_marks_match(svg, stdout)
+  })
+}
+
 test "won't save the picture over the ride" with scenarios {
   with_ride("0,300\n", () => {
     run = run_command("ride.csv --cp 250 --capacity 20000 -o ./ride.csv")

@@ -44,6 +44,11 @@ test "each row is labeled with its start time" {
   expect svg.contains(">0:00:00<") and svg.contains(">0:10:00<") and not svg.contains(">0:20:00<")
 }
 
+test "each time label stands at the time that it names" {
+  seconds = each(1, 59, 60, 61, 130, 599, 600, 601, 1200, 1801, 4000)
+  readback.expect_times_match(svg_of(numbered(seconds)))
+}
+
 test "the legend runs from empty to full, and the heading names the rider's numbers" {
   svg = svg_of(numbered(1))
   (_, some(after_empty)) = svg.cut_text(ramp.color_at(0.0).css()) else panic("no empty color")

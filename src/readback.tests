@@ -128,3 +128,37 @@ pub fn expect_marks_match(svg: Str, report: Str) {
 
   expect overlined == falling
 }
+
+// The labels to the left of the strip, from the top down.
+pub fn row_labels(svg: Str) -> List<Label> {
+  left = cells(svg)[0].left
+  labels(svg).filter(label => label.x < left)
+}
+
+pub fn minute_labels(svg: Str) -> List<Label> {
+  labels(svg).filter(label => label.text.ends_with(" min"))
+}
+
+pub fn expect_times_match(svg: Str) {
+  (strip, bottom) = (cells(svg), strip_bottom(svg))
+  rows = strip.chunks_by(cell => cell.top).map(row => copy row)
+
+  // Each row has one label beside it, which names its first second.
+  beside = row_labels(svg)
+  expect beside.size == rows.size
+  for index, row in rows {
+    expect row[0].top < beside[index].y < row[0].bottom
+    expect strip.get(seconds_in(beside[index].text)) == row[0]
+  }
+
+  // Each whole minute of a row has a tick and a label below the strip, at the edge where it starts.
+  edges = [rows[0][0].left] + rows[0].map(cell => cell.right)
+  below = minute_labels(svg)
+  ticks = svg.lines().filter(line => line.contains(`stroke="#888"`))
+  expect below.size == ticks.size == rows[0].size / 60 + 1
+  for minute, label in below {
+    expect label.text == "+{minute} min" and label.x == edges[minute * 60]
+    expect number(ticks[minute], "x1") == number(ticks[minute], "x2") == label.x
+    expect bottom <= number(ticks[minute], "y1") < label.y
+  }
+}
