@@ -66,6 +66,26 @@ test "a reading after 21 days is rejected, and doesn't use up the memory" with s
   })
 }
 
+test "a gap of a day and a second gets a warning" with scenarios {
+  stdout = """
+    Deepest dips:
+    1. starts at 24:00:02, lowest 19,800 J (99%) at 24:00:02
+    2. starts at 0:00:00, lowest 19,900 J (99%) at 0:00:00
+
+    """
+  stderr = "wprime: warning: a gap of 1 day starts at 0:00:01, so check the timestamps\n"
+  with_ride("0,350\n86402,450\n", () => {
+    expect run_command(command) == CommandResult { stdout, stderr }
+  })
+}
+
+test "a gap of exactly a day gets none, and a row with an empty cell ends one" with scenarios {
+  with_ride(each("0,350\n86401,450\n", "0,350\n1,\n86402,450\n"), () => {
+    run = run_command(command)
+    expect run.exit_code == 0 and run.stderr == ""
+  })
+}
+
 // A row every `step` seconds, from 0 to `last`.
 fn steady_ride(watts: Int, step: Int, last: Int) -> Text {
   require step > 0
