@@ -1,7 +1,12 @@
 # Notes
 
 ## Open questions
-None.
+- **Should a ride with no power at all get a warning?** If the meter never connects, or fails once
+  and for good, that's one gap, like a café stop. So a file whose power cells are all empty gets no
+  warning, and prints that the reserve stayed full.
+- **Should badges move apart when they'd overlap?** They can if two dips bottom out less than eight
+  seconds apart, which takes a very small reserve, such as 8,000 J at 400 W. Each badge stays above
+  its own second, with the deeper one on top.
 
 ## Rules that must always hold
 1. The balance is never above the capacity and never below zero, at any second.

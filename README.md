@@ -52,7 +52,7 @@ The proofs are about runs that finish. They don't rule out running out of memory
   proof takes the rows and their line numbers from the csv library. Those numbers, and what a header
   or a cell's text means, are only tested.
 - **The strip** has one balance, one color and one drawn cell for each second from the first
-  timestamp to the last, in order. Each reading is used at its own second, and every other second is
+  timestamp to the last, in order. Each power is used at its own second, and every other second is
   zero watts. Two seconds with the same balance get the same color. Each cell's place is inside the
   picture, at least two pixels wide, and clear of the other cells. Writing that place and color as
   an SVG `rect` is only tested.
@@ -80,6 +80,8 @@ across the whole range of rates.
 - That lines are counted as an editor counts them, and that a rejection is printed with its line and
   the right reason.
 - The words and numbers of the report, the wording of the warnings, and when a long gap gets one.
-- Which color a balance gets, each cell's SVG text, and all of the picture around the strip.
+- Which color a balance gets, each cell's SVG text, and all of the picture around the strip. Tests
+  read the SVG back, and check that its badges and captions agree with the printed report, and that
+  each time label stands at the time that it names.
 - That the drawn picture reaches the file, for up to 21 days, and is saved whole or not at all.
 - That another path or a link to the ride file is seen to be the same file.
