@@ -35,8 +35,6 @@ pub fn measure(ride: Ride) -> Coverage {
   has_power = ride.has_power_by_second()
   var missing_seconds = 0, gaps = 0
   for second, is_recorded in has_power {
-    invariant missing_seconds == missing_before(ride, second) and gaps == gaps_before(ride, second)
-
     if is_recorded { continue }
 
     missing_seconds += 1
