@@ -1,12 +1,7 @@
 # Notes
 
 ## Open questions
-- **Should a ride with no power at all get a warning?** If the meter never connects, or fails once
-  and for good, that's one gap, like a café stop. So a file whose power cells are all empty gets no
-  warning, and prints that the reserve stayed full.
-- **Should badges move apart when they'd overlap?** They can if two dips bottom out less than eight
-  seconds apart, which takes a very small reserve, such as 8,000 J at 400 W. Each badge stays above
-  its own second, with the deeper one on top.
+None.
 
 ## Rules that must always hold
 1. The balance is never above the capacity and never below zero, at any second.
@@ -23,6 +18,11 @@
    number.
 9. A sparse recording always gets its warning, and a ride with a power for every second never does.
 10. The picture's marks and labels agree with the printed report.
+11. `--debrief` prints more after the usual report, and changes nothing else.
+12. A run with the capacity that fits has no work on empty, and one with a joule less has some.
+13. The debrief lists every dip below PERCENT once, and its rank, start and lowest agree with the
+    report if it's there.
+14. No second belongs to two rows, and the empty column adds up to the time empty.
 
 ## Other rules
 The owner has settled these, which SPEC.md leaves open:
@@ -40,6 +40,15 @@ The owner has settled these, which SPEC.md leaves open:
   have a power. Here a gap is an unbroken run of seconds whose rows are missing or whose power cells
   are empty, and it may open or close the ride. A written 0 is a power. The warning is printed once
   on standard error, after any of long gaps, and changes nothing else. A rejected ride gets none.
+  A ride whose power cells are all empty is sparse too, but a meter that dies partway is one gap.
+- **Badges** stay above their own seconds, even if they overlap. The deeper one is on top.
+- **The debrief** lists the dips whose lowest balance is strictly below PERCENT of the capacity. A
+  row has the seconds from its dip's start until the next row's, or through the ride's last. Its
+  effort runs through the last of those at its lowest balance, and the remainder is its rest.
+- **Work on empty** adds up, for each second, the excess over critical power that the balance before
+  it couldn't cover. The sum is rounded up to a joule.
+- **The capacity that fits** is the smallest whole number of joules that leaves no work on empty at
+  the same critical power, or `none` if no capacity that the program accepts would.
 
 And the rest:
 - A ride starts with a full reserve, and a cell shows the balance at the end of its second.
@@ -51,7 +60,7 @@ And the rest:
 - Each stretch of more than a day (86,400 seconds) with no rows gets a warning of a long gap.
 - An easy second rounds the balance up to the next millionth of a joule, so that a long rest fills
   the reserve. That adds less than 0.004 J in an hour.
-- Printed joules and percentages are rounded down.
+- Printed balances, percentages and mean watts are rounded down.
 - An empty power cell is a gap in the recording, so it counts as zero watts.
 - A power below zero is rejected however small it is, but -0 is zero.
 - Blank rows are skipped, but they and the header count toward line numbers.
