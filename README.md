@@ -26,7 +26,9 @@ columns may be in any order and others are ignored: call them `timestamp`, `time
 
 A second with no row or an empty power cell counts as rest. If a ride has at least 10 such gaps, and
 one for every 20 seconds that have a power, a warning on standard error says that the dips may be
-too shallow. More than a day with no rows gets a warning too.
+too shallow. So does a ride whose power cells are all empty. A meter that dies partway through is
+just one gap, so it gets no warning, and the remainder of the ride counts as rest. More than a day
+with no rows gets a warning of its own.
 
 It exits with 1 for a bad ride, 2 for a bad command line or a file that it can't read, and 3 if it
 can't save the picture or print the dips. NOTES.md gives the recovery formula, and says what counts

@@ -21,7 +21,8 @@ spec fn gaps_before(ride: Ride, end: Int) -> Int {
 // The owner's rule, with its numbers written out so that the proof also checks the constants.
 pub spec fn needs_warning(ride: Ride) -> Bool {
   gaps = gaps_before(ride, ride.seconds())
-  gaps >= 10 and 20 * gaps >= ride.seconds() - missing_before(ride, ride.seconds())
+  recorded = ride.seconds() - missing_before(ride, ride.seconds())
+  recorded == 0 or (gaps >= 10 and 20 * gaps >= recorded)
 }
 
 pub fn measure(ride: Ride) -> Coverage {
@@ -44,8 +45,10 @@ pub fn measure(ride: Ride) -> Coverage {
   Coverage { seconds: has_power.size, missing_seconds, gaps }
 }
 
-// This goes by the number of gaps and not their length, since a long stop really is rest.
+// This goes by the number of gaps and not their length, since a long stop really is rest. But a
+// ride with no power at all says nothing about the reserve.
 pub fn Coverage.is_sparse(self) -> Bool {
   recorded_seconds = @seconds - @missing_seconds
-  @gaps >= min_gaps and recorded_seconds <= @gaps * max_recorded_seconds_per_gap
+  recorded_seconds == 0
+    or (@gaps >= min_gaps and recorded_seconds <= @gaps * max_recorded_seconds_per_gap)
 }

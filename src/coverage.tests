@@ -59,5 +59,6 @@ test "agrees with the runs of dots in a drawing of the ride" (
   gaps = seconds.split('#').filter(run => not run.is_empty()).size
   coverage = coverage_of(text)
   expect coverage == Coverage { seconds: seconds.size, missing_seconds: seconds.count("."), gaps }
-  expect coverage.is_sparse() == (gaps >= 10 and 20 * gaps >= seconds.count("#"))
+  expect coverage.is_sparse()
+    == (not seconds.has('#') or (gaps >= 10 and 20 * gaps >= seconds.count("#")))
 }

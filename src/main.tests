@@ -136,6 +136,20 @@ test "nine gaps get no warning" with scenarios {
   })
 }
 
+test "a ride whose power cells are all empty gets the warning" with scenarios {
+  (ride, share) = each(("0,\n1,\n2,\n", "3 of 3"), ("7,\n", "1 of 1"), ("0,\n99,\n", "100 of 100"))
+  stdout = "No dips: the reserve stayed full.\n"
+  with_ride(ride, () => {
+    expect run_command(command) == CommandResult { stdout, stderr: sparse_warning(share) }
+  })
+}
+
+test "a meter that dies partway is one gap, and gets no warning" with scenarios {
+  with_ride("0,0\n1,\n2,\n600,\n", () => {
+    expect run_command(command) == CommandResult { stdout: "No dips: the reserve stayed full.\n" }
+  })
+}
+
 // The picture can't be saved, which keeps this quick and shows that the warnings don't wait for it.
 test "the warning of a sparse recording comes once, after those of long gaps" with scenarios {
   with_ride(steady_ride(250, 2, 18) + "90000,250\n180000,250\n", () => {
