@@ -8,6 +8,11 @@ const reported_dips = 3
 // count from the start of the ride.
 pub data Dip { start: Size, lowest_at: Size, lowest: Joules }
 
+// `rank` is the dip's place among all of the ride's dips, where 1 is the deepest.
+pub data RankedDip { rank: Size, dip: Dip }
+
+pub type Percent = Int where 1 <= it <= 100, "must be from 1 to 100"
+
 spec fn is_in_ride(dip: Dip, balances: [Joules]) -> Bool {
   dip.start <= dip.lowest_at < balances.size and balances[dip.lowest_at] == dip.lowest
 }
@@ -37,13 +42,37 @@ pub fn deepest(balances: [Joules], capacity: Capacity) -> List<Dip> {
     if balance < capacity { result.size > 0 and result[0].lowest <= balance }
   }
 
-  var dips = find_all(balances, capacity)
-  dips.sort_by(dip => (dip.lowest, dip.start))
+  var dips = ranking(balances, capacity)
   prove every dip in dips {
     dips.count(each => each == dip) == all.count(each => each == dip)
   }
 
   dips.truncate(reported_dips)
+  dips
+}
+
+// Returns the dips whose lowest balance is strictly below `percent` of the capacity, in the order
+// that they happened.
+pub fn below(balances: [Joules], capacity: Capacity, percent: Percent) -> List<RankedDip> {
+  proved require every balance in balances { balance <= capacity }
+
+  var listed = List<RankedDip>()
+  for index, dip in ranking(balances, capacity) {
+    if 100 * i128(dip.lowest.units) < percent * i128(capacity.units) {
+      listed.push(RankedDip { rank: index + 1, dip })
+    }
+  }
+
+  listed.sort_by(ranked => ranked.dip.start)
+  listed
+}
+
+// Returns every dip, deepest first.
+fn ranking(balances: [Joules], capacity: Capacity) -> List<Dip> {
+  proved require every balance in balances { balance <= capacity }
+
+  var dips = find_all(balances, capacity)
+  dips.sort_by(dip => (dip.lowest, dip.start))
   dips
 }
 
