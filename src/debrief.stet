@@ -1,0 +1,68 @@
+// Goes through a ride dip by dip, splitting each into an effort and the rest that follows it.
+import ./dips { Dip, Percent, RankedDip }
+import ./reserve { Capacity, Rider }
+import ./units { Joules, Watts, units_per_whole }
+
+pub data Debrief { percent: Percent, rows: List<Row> }
+
+// `rest` is none if the effort runs through the ride's last second.
+pub data Row { rank: Size, dip: Dip, effort: Effort, rest: Rest?, empty_seconds: Size }
+
+// `from` is the balance just before the effort.
+pub data Effort { seconds: Size, mean_watts: Int, from: Joules }
+
+// `to` is the rest's highest balance. `half_seconds` is how long it took to win back half of what
+// was missing, if it ever did.
+pub data Rest { seconds: Size, mean_watts: Int, to: Joules, half_seconds: Size? }
+
+pub fn analyze(powers: [Watts], rider: Rider, percent: Percent) -> Debrief {
+  balances = rider.balances(powers)
+  listed = dips.below(balances, rider.capacity, percent)
+  rows = List.filled_by(listed.size, index => {
+    end = listed.get(index + 1)?.dip.start else balances.size
+    row_until(end, listed[index], powers, balances, rider.capacity)
+  })
+
+  Debrief { percent, rows }
+}
+
+// Returns the row for the seconds from the dip's start until `end`.
+fn row_until(
+  end: Size,
+  ranked: RankedDip,
+  powers: [Watts],
+  balances: [Joules],
+  capacity: Capacity,
+) -> Row {
+  (start, lowest) = (ranked.dip.start, ranked.dip.lowest)
+  last_at_lowest = balances[start..end].find_last_where(balance => balance == lowest)
+    else panic("a dip reaches its lowest balance before the next one starts")
+  rest_start = start + last_at_lowest + 1
+
+  effort = Effort {
+    seconds: rest_start - start,
+    mean_watts: mean_watts(powers[start..rest_start]),
+    from: if start == 0 { capacity } else { balances[start - 1] },
+  }
+
+  rest = rest_after(lowest, powers[rest_start..end], balances[rest_start..end], capacity)
+  empty_seconds = count_empty(balances[start..end])
+  Row { rank: ranked.rank, dip: ranked.dip, effort, rest, empty_seconds }
+}
+
+// `powers` and `balances` are those of the rest alone.
+fn rest_after(lowest: Joules, powers: [Watts], balances: [Joules], capacity: Capacity) -> Rest? {
+  highest = try balances.max()
+  half = (capacity - lowest).div(2, :ceiling)
+  half_seconds = balances.find_where(balance => balance - lowest >= half).map(index => index + 1)
+  Rest { seconds: balances.size, mean_watts: mean_watts(powers), to: highest, half_seconds }
+}
+
+fn count_empty(balances: [Joules]) -> Size { balances.count(balance => balance == 0) }
+
+// Rounds down to a whole watt.
+fn mean_watts(powers: [Watts]) -> Int {
+  require powers.size > 0
+
+  Int(powers.sum(power => i128(power.units)) / powers.size / units_per_whole)
+}
