@@ -2,7 +2,8 @@
 import cli
 import io
 import ./coverage
-import ./dips
+import ./debrief
+import ./dips { Percent }
 import ./picture
 import ./ramp
 import ./report
@@ -16,13 +17,15 @@ data Options {
   critical_power: CriticalPower,  // the rider's critical power, in watts
   capacity: Capacity,             // the rider's reserve capacity (W′), in joules
   out: cli.File,                  // where to save the strip, as SVG
+  debrief: Percent?,              // also go through each dip below this percentage of the capacity
 }
 
 Options is cli.Cli {
   ride as "RIDE",
   critical_power as "--cp WATTS",
   capacity as "--capacity JOULES",
-  out as "-o --out FILE"
+  out as "-o --out FILE",
+  debrief as "--debrief PERCENT"
 }
 
 const seconds_per_day = 24 * 60 * 60
@@ -74,6 +77,17 @@ fn main() -> u8 {
     }
   }
 
+  // The debrief is of the same ride and rider, at the percentage on the command line.
+  claim before report.debrief_text(session, capacity) {
+    any cli.read<Options>(_, _, _, _, _) returned options {
+      any ride_file.parse(_) returned ride {
+        options.debrief is some(percent)
+          and session == debrief.analyze(ride.power_by_second(), rider_in(options), percent)
+          and capacity == options.capacity
+      }
+    }
+  }
+
   // Each accepted ride, and no other, is checked once for being sparse, after its long gaps.
   claim warn_if_sparse.calls.size <= 1
   claim after ride_file.parse(_) returned ride { warn_if_sparse(ride) returned _ }
@@ -86,8 +100,18 @@ fn main() -> u8 {
 
   // Success means that the picture was saved and the report printed, and 1 means a bad ride.
   claim if result == 0 { io.save_with returned _ and picture.draw.calls.size == 1 }
+
+  // The report is all that's printed, unless a debrief was asked for, which then follows it.
   claim if result == 0 {
-    any report.dips_text(_, _) returned text { io.printed() == text }
+    any cli.read<Options>(_, _, _, _, _) returned options {
+      any report.dips_text(_, _) returned usual {
+        if options.debrief is none {
+          io.printed() == usual
+        } else {
+          any report.debrief_text(_, _) returned more { io.printed() == usual + more }
+        }
+      }
+    }
   }
 
   claim (result == 1) == (ride_file.parse failed _)
@@ -132,7 +156,13 @@ fn main() -> u8 {
     return report_unsaved_picture(e)
   }
 
-  io.with_stdout(add => add(report.dips_text(deepest, rider.capacity))) catch e {
+  var text = report.dips_text(deepest, rider.capacity)
+  if options.debrief is some(percent) {
+    session = debrief.analyze(ride.power_by_second(), rider, percent)
+    text.add(report.debrief_text(session, rider.capacity))
+  }
+
+  io.with_stdout(add => add(text)) catch e {
     return io.report(exit_output_lost, "wprime: can't print the dips: {e}")
   }
 

@@ -1,5 +1,6 @@
 // Puts times, balances and dips into words.
 import ./coverage { Coverage }
+import ./debrief { Debrief, Row }
 import ./dips { Dip }
 import ./reserve { Capacity }
 import ./units { Joules }
@@ -13,9 +14,40 @@ pub fn dips_text(deepest: [Dip], capacity: Capacity) -> Text {
 }
 
 pub fn describe(dip: Dip, capacity: Capacity) -> Text {
-  percent = 100.mul_div(dip.lowest.units, capacity.units, :floor)
-    else panic("a balance is no more than the capacity")
-  "starts at {elapsed(dip.start)}, lowest {joules(dip.lowest)} ({percent}%) at {elapsed(dip.lowest_at)}"
+  lowest = "{joules(dip.lowest)} ({percentage(dip.lowest, capacity)})"
+  "starts at {elapsed(dip.start)}, lowest {lowest} at {elapsed(dip.lowest_at)}"
+}
+
+pub fn debrief_text(session: Debrief, capacity: Capacity) -> Text {
+  var text = "Dips below {session.percent}%:"
+  if session.rows.is_empty() {
+    text.add(" none\n")
+  } else {
+    text.add("\nrank\tstart\teffort\twatts\tfrom\tlowest\tempty\trest\twatts\tto\thalf\n")
+    for row in session.rows {
+      text.add("{effort_cells(row, capacity)}\t{rest_cells(row, capacity)}\n")
+    }
+  }
+
+  text
+}
+
+fn effort_cells(row: Row, capacity: Capacity) -> Text {
+  [
+    "{row.rank}",
+    elapsed(row.dip.start),
+    elapsed(row.effort.seconds),
+    "{row.effort.mean_watts}",
+    percentage(row.effort.from, capacity),
+    percentage(row.dip.lowest, capacity),
+    elapsed(row.empty_seconds),
+  ].join("\t")
+}
+
+fn rest_cells(row: Row, capacity: Capacity) -> Text {
+  rest = row.rest else return "{elapsed(0)}\t-\t-\t-"
+  half = rest.half_seconds.map(seconds => elapsed(seconds)) else "-"
+  "{elapsed(rest.seconds)}\t{rest.mean_watts}\t{percentage(rest.to, capacity)}\t{half}"
 }
 
 pub fn sparse_warning(coverage: Coverage) -> Text {
@@ -26,7 +58,13 @@ pub fn sparse_warning(coverage: Coverage) -> Text {
 // Rounds down, so that a rider is never shown more than they had.
 pub fn joules(energy: Joules) -> Text { "{energy.to_int(:floor).with_commas()} J" }
 
-// Writes a time since the first reading as H:MM:SS.
+fn percentage(balance: Joules, capacity: Capacity) -> Text {
+  percent = 100.mul_div(balance.units, capacity.units, :floor)
+    else panic("a balance is no more than the capacity")
+  "{percent}%"
+}
+
+// Writes a length of time, or a time since the first reading as H:MM:SS.
 pub fn elapsed(seconds: Size) -> Text {
   "{seconds / 3600}:{(seconds / 60 % 60).zero_pad(2)}:{(seconds % 60).zero_pad(2)}"
 }
