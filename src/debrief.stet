@@ -1,9 +1,11 @@
 // Goes through a ride dip by dip, splitting each into an effort and the rest that follows it.
 import ./dips { Dip, Percent, RankedDip }
 import ./reserve { Capacity, Rider }
+import ./shortfall
 import ./units { Joules, Watts, units_per_whole }
 
-pub data Debrief { percent: Percent, rows: List<Row> }
+// The totals cover the whole ride, whatever the percentage is.
+pub data Debrief { percent: Percent, rows: List<Row>, empty_seconds: Size, joules_on_empty: i128 }
 
 // `rest` is none if the effort runs through the ride's last second.
 pub data Row { rank: Size, dip: Dip, effort: Effort, rest: Rest?, empty_seconds: Size }
@@ -23,7 +25,8 @@ pub fn analyze(powers: [Watts], rider: Rider, percent: Percent) -> Debrief {
     row_until(end, listed[index], powers, balances, rider.capacity)
   })
 
-  Debrief { percent, rows }
+  joules_on_empty = shortfall.work_on_empty(powers, rider)
+  Debrief { percent, rows, empty_seconds: count_empty(balances), joules_on_empty }
 }
 
 // Returns the row for the seconds from the dip's start until `end`.

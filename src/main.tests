@@ -354,6 +354,8 @@ test "a debrief has a row for each interval, and not only the three deepest" wit
     1\t0:06:00\t0:02:00\t400\t69%\t0%\t0:00:28\t0:03:00\t130\t66%\t0:01:56
     2\t0:11:00\t0:02:00\t400\t66%\t0%\t0:00:32\t0:03:00\t130\t66%\t0:01:56
     3\t0:16:00\t0:02:00\t400\t66%\t0%\t0:00:32\t0:05:00\t138\t81%\t0:01:56
+    Time empty: 0:01:32
+    Work on empty: 13,697 J
 
     """
   expect_debrief(four_intervals(), "20000", 60, stdout)
@@ -371,6 +373,8 @@ test "a rest that never wins back half has a dash" with scenarios {
     2\t0:00:06\t0:00:03\t650\t45%\t0%\t0:00:02\t0:00:03\t50\t45%\t-
     3\t0:00:12\t0:00:03\t650\t45%\t0%\t0:00:02\t0:00:03\t50\t45%\t-
     4\t0:00:18\t0:00:03\t650\t45%\t0%\t0:00:02\t0:00:03\t50\t45%\t-
+    Time empty: 0:00:07
+    Work on empty: 2,447 J
 
     """
   expect_debrief(ride_of(intervals(4, (3, 650), (3, 50))), "1000", 50, stdout)
@@ -386,6 +390,8 @@ test "a dip that isn't listed is part of the rest before it, and so are gaps" wi
     {header}
     1\t0:00:00\t0:00:02\t650\t100%\t20%\t0:00:00\t0:00:58\t11\t99%\t0:00:03
     2\t0:01:00\t0:00:01\t651\t99%\t59%\t0:00:00\t0:00:02\t200\t63%\t-
+    Time empty: 0:00:00
+    Work on empty: 0 J
 
     """
   expect_debrief("0,1050\n1,250\n2,50\n30,600\n60,651\n61,200\n62,200\n", "1000", 60, stdout)
@@ -398,6 +404,8 @@ test "an effort that empties the reserve twice includes the gap between" with sc
     Dips below 1%:
     {header}
     1\t0:00:00\t0:00:05\t2310\t100%\t0%\t0:00:02\t0:00:02\t100\t2%\t-
+    Time empty: 0:00:02
+    Work on empty: 313 J
 
     """
   expect_debrief("100,5450\n101,5250\n102,\n104,850.25\n105,100\n106,100\n", "10000", 1, stdout)
@@ -408,6 +416,8 @@ test "a debrief says so when no dip is below the percentage" with scenarios {
     Deepest dips:
     1. starts at 0:00:00, lowest 800 J (80%) at 0:00:00
     Dips below 80%: none
+    Time empty: 0:00:00
+    Work on empty: 0 J
 
     """
   expect_debrief("0,450\n1,100\n", "1000", 80, stdout)
@@ -420,6 +430,8 @@ test "a ride that ends just as the reserve runs out has no rest" with scenarios 
     Dips below 100%:
     {header}
     1\t0:00:02\t0:00:05\t450\t100%\t0%\t0:00:01\t0:00:00\t-\t-\t-
+    Time empty: 0:00:01
+    Work on empty: 0 J
 
     """
   expect_debrief(ride_of([(2, 100), (5, 450)]), "1000", 100, stdout)
@@ -429,6 +441,8 @@ test "a ride with no power gets its warning with a debrief too" with scenarios {
   stdout = """
     No dips: the reserve stayed full.
     Dips below 100%: none
+    Time empty: 0:00:00
+    Work on empty: 0 J
 
     """
   with_ride("0,\n1,\n2,\n", () => {

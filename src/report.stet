@@ -29,6 +29,8 @@ pub fn debrief_text(session: Debrief, capacity: Capacity) -> Text {
     }
   }
 
+  text.add("Time empty: {elapsed(session.empty_seconds)}\n")
+  text.add("Work on empty: {session.joules_on_empty.text().with_commas()} J\n")
   text
 }
 
