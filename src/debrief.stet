@@ -5,7 +5,16 @@ import ./shortfall
 import ./units { Joules, Watts, units_per_whole }
 
 // The totals cover the whole ride, whatever the percentage is.
-pub data Debrief { percent: Percent, rows: List<Row>, empty_seconds: Size, joules_on_empty: i128 }
+pub data Debrief {
+  percent: Percent,
+  rows: List<Row>,
+  empty_seconds: Size,
+  joules_on_empty: i128,
+  fit: Fit,
+}
+
+// The capacity that fits is only looked for if there was work on empty.
+pub type Fit = not_needed | joules(Int) | out_of_range
 
 // `rest` is none if the effort runs through the ride's last second.
 pub data Row { rank: Size, dip: Dip, effort: Effort, rest: Rest?, empty_seconds: Size }
@@ -26,7 +35,15 @@ pub fn analyze(powers: [Watts], rider: Rider, percent: Percent) -> Debrief {
   })
 
   joules_on_empty = shortfall.work_on_empty(powers, rider)
-  Debrief { percent, rows, empty_seconds: count_empty(balances), joules_on_empty }
+  fit: Fit = if joules_on_empty == 0 {
+    :not_needed
+  } else if shortfall.capacity_that_fits(powers, rider.critical_power) is some(joules) {
+    :joules(joules)
+  } else {
+    :out_of_range
+  }
+
+  Debrief { percent, rows, empty_seconds: count_empty(balances), joules_on_empty, fit }
 }
 
 // Returns the row for the seconds from the dip's start until `end`.

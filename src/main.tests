@@ -356,6 +356,7 @@ test "a debrief has a row for each interval, and not only the three deepest" wit
     3\t0:16:00\t0:02:00\t400\t66%\t0%\t0:00:32\t0:05:00\t138\t81%\t0:01:56
     Time empty: 0:01:32
     Work on empty: 13,697 J
+    Capacity that fits: 36,542 J
 
     """
   expect_debrief(four_intervals(), "20000", 60, stdout)
@@ -375,6 +376,7 @@ test "a rest that never wins back half has a dash" with scenarios {
     4\t0:00:18\t0:00:03\t650\t45%\t0%\t0:00:02\t0:00:03\t50\t45%\t-
     Time empty: 0:00:07
     Work on empty: 2,447 J
+    Capacity that fits: 3,860 J
 
     """
   expect_debrief(ride_of(intervals(4, (3, 650), (3, 50))), "1000", 50, stdout)
@@ -406,6 +408,7 @@ test "an effort that empties the reserve twice includes the gap between" with sc
     1\t0:00:00\t0:00:05\t2310\t100%\t0%\t0:00:02\t0:00:02\t100\t2%\t-
     Time empty: 0:00:02
     Work on empty: 313 J
+    Capacity that fits: 10,318 J
 
     """
   expect_debrief("100,5450\n101,5250\n102,\n104,850.25\n105,100\n106,100\n", "10000", 1, stdout)
@@ -448,6 +451,31 @@ test "a ride with no power gets its warning with a debrief too" with scenarios {
   with_ride("0,\n1,\n2,\n", () => {
     expect run_command("{command} --debrief 100")
       == CommandResult { stdout, stderr: sparse_warning("3 of 3") }
+  })
+}
+
+fn debrief_with(capacity: Str) -> Text {
+  run = run_command("ride.csv --cp 250 --capacity {capacity} -o strip.svg --debrief 60")
+  expect run.exit_code == 0
+  run.stdout
+}
+
+test "the capacity that fits leaves no work on empty, and a joule less does" with scenarios {
+  with_ride(four_intervals(), () => {
+    expect debrief_with("36542").ends_with("Work on empty: 0 J\n")
+    expect debrief_with("36541").ends_with("Work on empty: 1 J\nCapacity that fits: 36,542 J\n")
+    expect debrief_with("0.000001").ends_with("Capacity that fits: 36,542 J\n")
+  })
+}
+
+test "a capacity only fits if --capacity accepts it" with scenarios {
+  with_ride("0,4611686018677\n1,4611686018677\n", () => {
+    expect debrief_with("1000").ends_with("Capacity that fits: 9,223,372,036,854 J\n")
+    expect debrief_with("9223372036854").ends_with("Work on empty: 0 J\n")
+
+    write_file("ride.csv", "0,4611686018677\n1,4611686018678\n")
+    expect debrief_with("9223372036854").ends_with("Work on empty: 1 J\nCapacity that fits: none\n")
+    expect run_command("ride.csv --cp 250 --capacity 9223372036855 -o strip.svg").exit_code == 2
   })
 }
 

@@ -31,6 +31,12 @@ pub fn debrief_text(session: Debrief, capacity: Capacity) -> Text {
 
   text.add("Time empty: {elapsed(session.empty_seconds)}\n")
   text.add("Work on empty: {session.joules_on_empty.text().with_commas()} J\n")
+  match session.fit {
+    :not_needed => {}
+    :joules(fitting) => text.add("Capacity that fits: {fitting.with_commas()} J\n")
+    :out_of_range => text.add("Capacity that fits: none\n")
+  }
+
   text
 }
 

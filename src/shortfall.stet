@@ -1,6 +1,10 @@
 // The work that a ride asked of an empty reserve, which shows that the capacity is set too low.
-import ./reserve { Rider }
-import ./units { Watts, units_per_whole }
+import ./reserve { CriticalPower, Rider }
+import ./units { Amount, Watts, units_per_whole }
+
+// The largest whole number that `--capacity` accepts.
+const max_capacity = Int.max_value() / units_per_whole
+type WholeCapacity = Int where 1 <= it <= max_capacity
 
 // Returns the joules above critical power that the reserve couldn't cover, rounded up. A long ride
 // at the largest powers adds up to more than an Int holds.
@@ -14,4 +18,24 @@ pub fn work_on_empty(powers: [Watts], rider: Rider) -> i128 {
   }
 
   (uncovered + units_per_whole - 1) / units_per_whole
+}
+
+// Returns the smallest capacity, in whole joules, that leaves no work on empty. Recovery depends on
+// the capacity, so each one that's tried takes a pass over the ride. A larger reserve never has a
+// lower balance, apart from rounding, which lets the search halve its range each time.
+pub fn capacity_that_fits(powers: [Watts], critical_power: CriticalPower) -> Int? {
+  if not fits(max_capacity, powers, critical_power) { return none }
+
+  var too_small = 0, large_enough = max_capacity
+  while large_enough - too_small > 1 {
+    middle = (too_small + large_enough) / 2
+    if fits(middle, powers, critical_power) { large_enough = middle } else { too_small = middle }
+  }
+
+  large_enough
+}
+
+fn fits(joules: WholeCapacity, powers: [Watts], critical_power: CriticalPower) -> Bool {
+  capacity = Amount.units(joules * units_per_whole)
+  work_on_empty(powers, Rider { critical_power, capacity }) == 0
 }

@@ -16,3 +16,29 @@ test "work on empty leaves no debt" {
   // A second at rest wins back 221.2 J, however much was asked of the reserve before it.
   expect work_on_empty([6250, 0, 471], rider) == 5000
 }
+
+test "a capacity that's used up exactly fits, and a millionth more takes another joule" {
+  expect capacity_that_fits([850, 850], 250) == 1200
+  expect capacity_that_fits([850, 850.000001], 250) == 1201
+  expect capacity_that_fits([250.5], 250) == 1
+}
+
+test "the largest capacity can fit, and beyond it none does" {
+  expect capacity_that_fits([9_223_372_036_854, 500], 250) == 9_223_372_036_854
+  expect capacity_that_fits([9_223_372_036_854, 500.000001], 250) is none
+}
+
+type SmallPower = Amount where 0 <= it <= 20
+
+test "it's the capacity that trying each in turn finds first" (powers: List<SmallPower>) {
+  ride: List<Watts> = powers.map(power => power)
+  var joules = 1
+  while work_on_empty(ride, Rider {
+    critical_power: 10,
+    capacity: Amount.units(joules * 1_000_000),
+  }) > 0 {
+    joules += 1
+  }
+
+  expect capacity_that_fits(ride, 10) == joules
+}
