@@ -28,8 +28,9 @@ pub fn capacity_that_fits(powers: [Watts], critical_power: CriticalPower) -> Int
 
   var too_small = 0, large_enough = max_capacity
   while large_enough - too_small > 1 {
-    middle = (too_small + large_enough) / 2
-    if fits(middle, powers, critical_power) { large_enough = middle } else { too_small = middle }
+    // A real capacity is tiny beside the largest, so climbing from below saves half of the passes.
+    guess = min((too_small + large_enough) / 2, 256 * (too_small + 1))
+    if fits(guess, powers, critical_power) { large_enough = guess } else { too_small = guess }
   }
 
   large_enough

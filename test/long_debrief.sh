@@ -1,0 +1,35 @@
+#!/bin/sh
+# Runs the built program, $PROGRAM, with --debrief on rides that have a row for each second of 21 days.
+set -eu
+
+debrief() {
+  "$PROGRAM" ride.csv --cp 250 --capacity "$1" -o /dev/null --debrief 100 > out
+}
+
+# Every other second empties the reserve, which makes the most dips. They all tie, so each row's rank
+# is its place in the table.
+awk 'BEGIN { for (t = 0; t <= 1814400; t++) print t "," (t % 2 == 0 ? 460 : 0) }' > ride.csv
+debrief 200
+test "$(awk -F '\t' 'NF == 11 && $1 == NR - 6 && $7 == "0:00:01"' out | wc -l)" -eq 907201
+tail -n 3 out > totals
+diff - totals <<'END'
+Time empty: 252:00:01
+Work on empty: 61,055,441 J
+Capacity that fits: 696 J
+END
+
+debrief 696
+test "$(tail -n 1 out)" = 'Work on empty: 0 J'
+debrief 695
+test "$(tail -n 1 out)" = 'Capacity that fits: 696 J'
+
+# The work on empty is 1,814,401 times the excess, less the capacity, which is too much for an Int.
+awk 'BEGIN { for (t = 0; t <= 1814400; t++) print t ",9000000000000" }' > ride.csv
+debrief 20000
+tail -n 4 out | tr '\t' ' ' > totals
+diff - totals <<'END'
+1 0:00:00 504:00:01 9000000000000 100% 0% 504:00:01 0:00:00 - - -
+Time empty: 504:00:01
+Work on empty: 16,329,608,999,546,379,750 J
+Capacity that fits: none
+END
