@@ -26,13 +26,51 @@ pub data Effort { seconds: Size, mean_watts: Int, from: Joules }
 // was missing, if it ever did.
 pub data Rest { seconds: Size, mean_watts: Int, to: Joules, half_seconds: Size? }
 
+// The second after the row's last.
+spec fn Row.end(self) -> Int { @dip.start + @effort.seconds + (@rest?.seconds else 0) }
+
 pub fn analyze(powers: [Watts], rider: Rider, percent: Percent) -> Debrief {
+  spec below = dips.below(rider.balances(powers), rider.capacity, percent)
+  claim result.percent == percent and result.rows.size == below.size
+  claim every index, row in result.rows {
+    row.rank == below[index].rank and row.dip == below[index].dip
+  }
+
+  // Each row ends just where the next one starts, so no second belongs to two.
+  claim every index, row in result.rows {
+    row.dip.start < row.end() == (result.rows.get(index + 1)?.dip.start else powers.size)
+  }
+
+  claim result.empty_seconds == rider.balances(powers).count(balance => balance == 0)
+  claim result.rows.sum(row => row.empty_seconds) == result.empty_seconds
+
+  claim result.joules_on_empty == shortfall.work_on_empty(powers, rider)
+  spec fitting = shortfall.capacity_that_fits(powers, rider.critical_power)
+  claim match result.fit {
+    :not_needed => result.joules_on_empty == 0
+    :joules(joules) => result.joules_on_empty > 0 and fitting == joules
+    :out_of_range => result.joules_on_empty > 0 and fitting is none
+  }
+
   balances = rider.balances(powers)
   listed = dips.below(balances, rider.capacity, percent)
-  rows = List.filled_by(listed.size, index => {
+  var rows = List<Row>()
+  for index, ranked in listed {
+    invariant rows.size == index
+    invariant every at, row in rows {
+      row.rank == listed[at].rank
+        and row.dip == listed[at].dip
+        and row.dip.start < row.end() == (listed.get(at + 1)?.dip.start else balances.size)
+    }
+
+    invariant rows.sum(row => row.empty_seconds)
+      == balances[..(listed.get(index)?.dip.start else balances.size)].count(
+        balance => balance == 0
+      )
+
     end = listed.get(index + 1)?.dip.start else balances.size
-    row_until(end, listed[index], powers, balances, rider.capacity)
-  })
+    rows.push(row_until(end, ranked, powers, balances, rider.capacity))
+  }
 
   joules_on_empty = shortfall.work_on_empty(powers, rider)
   fit: Fit = if joules_on_empty == 0 {
@@ -54,6 +92,17 @@ fn row_until(
   balances: [Joules],
   capacity: Capacity,
 ) -> Row {
+  require ranked.dip.start < end <= balances.size, powers.size == balances.size
+
+  claim result.rank == ranked.rank and result.dip == ranked.dip
+  claim result.effort.seconds > 0 and result.end() == end
+  claim result.empty_seconds == balances[ranked.dip.start..end].count(balance => balance == 0)
+
+  // The effort runs through the row's last second at the lowest balance.
+  spec effort_end = ranked.dip.start + result.effort.seconds
+  claim balances[effort_end - 1] == ranked.dip.lowest
+  claim every second in effort_end..end { balances[second] != ranked.dip.lowest }
+
   (start, lowest) = (ranked.dip.start, ranked.dip.lowest)
   last_at_lowest = balances[start..end].find_last_where(balance => balance == lowest)
     else panic("a dip reaches its lowest balance before the next one starts")

@@ -27,6 +27,7 @@ pub fn deepest(balances: [Joules], capacity: Capacity) -> List<Dip> {
 
   spec all = find_all(balances, capacity)
   claim result.size == min(all.size, 3)
+  claim result == ranking(balances, capacity)[..result.size]
   claim every dip in result { all.has(dip) and is_in_ride(dip, balances) }
   claim every dip in result {
     result.count(each => each == dip) <= all.count(each => each == dip)
@@ -51,25 +52,95 @@ pub fn deepest(balances: [Joules], capacity: Capacity) -> List<Dip> {
   dips
 }
 
+spec fn is_below(dip: Dip, capacity: Capacity, percent: Percent) -> Bool {
+  100 * dip.lowest.units < percent * capacity.units
+}
+
 // Returns the dips whose lowest balance is strictly below `percent` of the capacity, in the order
 // that they happened.
 pub fn below(balances: [Joules], capacity: Capacity, percent: Percent) -> List<RankedDip> {
   proved require every balance in balances { balance <= capacity }
 
-  var listed = List<RankedDip>()
-  for index, dip in ranking(balances, capacity) {
-    if 100 * i128(dip.lowest.units) < percent * i128(capacity.units) {
-      listed.push(RankedDip { rank: index + 1, dip })
+  // Every dip that's deep enough is listed once, and nothing else is.
+  spec all = find_all(balances, capacity)
+  claim every listed in result {
+    all.has(listed.dip)
+      and is_below(listed.dip, capacity, percent)
+      and is_in_ride(listed.dip, balances)
+  }
+
+  claim every dip in all {
+    if is_below(dip, capacity, percent) {
+      any listed in result { listed.dip == dip }
     }
   }
 
-  listed.sort_by(ranked => ranked.dip.start)
-  listed
+  claim every later in 0..result.size {
+    every earlier in 0..later { result[earlier].dip.lowest_at < result[later].dip.start }
+  }
+
+  // A rank is the dip's place among them all, so it's the report's if the dip is in the report.
+  claim every listed in result {
+    ranking(balances, capacity).get(listed.rank - 1) == listed.dip
+  }
+
+  claim every listed in result {
+    every index, shown in deepest(balances, capacity) {
+      (listed.rank == index + 1) == (listed.dip == shown)
+    }
+  }
+
+  // However the ride is cut into dips, the list starts no later than its first empty second.
+  claim every second, balance in balances {
+    if balance == 0 { result.size > 0 and result[0].dip.start <= second }
+  }
+
+  by_depth = ranking(balances, capacity)
+  var found = List<RankedDip>()
+  for index, dip in by_depth {
+    invariant every listed in found { listed.rank <= index }
+    invariant every listed in found { by_depth.get(listed.rank - 1) == listed.dip }
+    invariant every later in 0..found.size {
+      every earlier in 0..later { found[earlier].rank < found[later].rank }
+    }
+
+    invariant every at in 0..index {
+      if is_below(by_depth[at], capacity, percent) {
+        any listed in found { listed.rank == at + 1 }
+      }
+    }
+
+    if 100 * i128(dip.lowest.units) < percent * i128(capacity.units) {
+      found.push(RankedDip { rank: index + 1, dip })
+    }
+  }
+
+  found.sort_by(listed => listed.dip.start)
+  prove every later in 0..found.size {
+    every earlier in 0..later { found[earlier].rank != found[later].rank }
+  }
+
+  prove every later in 0..found.size {
+    every earlier in 0..later { found[earlier].dip != found[later].dip }
+  }
+
+  prove every one in all {
+    every other in all {
+      one == other or one.lowest_at < other.start or other.lowest_at < one.start
+    }
+  }
+
+  found
 }
 
 // Returns every dip, deepest first.
 fn ranking(balances: [Joules], capacity: Capacity) -> List<Dip> {
   proved require every balance in balances { balance <= capacity }
+
+  claim is_permutation(result, find_all(balances, capacity))
+  claim every later in 0..result.size {
+    every earlier in 0..later { outranks(result[earlier], result[later]) }
+  }
 
   var dips = find_all(balances, capacity)
   dips.sort_by(dip => (dip.lowest, dip.start))
@@ -139,8 +210,8 @@ fn find_all(balances: [Joules], capacity: Capacity) -> List<Dip> {
     every earlier in 0..later { result[earlier].lowest_at < result[later].start }
   }
 
-  claim every balance in balances {
-    balance == capacity or any dip in result { dip.lowest <= balance }
+  claim every second, balance in balances {
+    balance == capacity or any dip in result { dip.start <= second and dip.lowest <= balance }
   }
 
   var dips = List<Dip>(), is_in_dip = false

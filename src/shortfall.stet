@@ -1,14 +1,25 @@
 // The work that a ride asked of an empty reserve, which shows that the capacity is set too low.
 import ./reserve { CriticalPower, Rider }
-import ./units { Amount, Watts, units_per_whole }
+import ./units { Amount, Joules, Watts, units_per_whole }
 
 // The largest whole number that `--capacity` accepts.
 const max_capacity = Int.max_value() / units_per_whole
-type WholeCapacity = Int where 1 <= it <= max_capacity
+pub type WholeCapacity = Int where 1 <= it <= max_capacity
+
+// The millionths of a joule that the reserve couldn't cover, in the seconds before `end`.
+spec fn uncovered_before(end: Int, powers: [Watts], balances: [Joules], rider: Rider) -> Int {
+  range_list(0, end).sum(second => {
+    before = balances.get(second - 1) else rider.capacity
+    max((powers.get(second) else 0).units - rider.critical_power.units - before.units, 0)
+  })
+}
 
 // Returns the joules above critical power that the reserve couldn't cover, rounded up. A long ride
 // at the largest powers adds up to more than an Int holds.
 pub fn work_on_empty(powers: [Watts], rider: Rider) -> i128 {
+  spec exact = uncovered_before(powers.size, powers, rider.balances(powers), rider)
+  claim (result - 1) * 1_000_000 < exact <= result * 1_000_000
+
   balances = rider.balances(powers)
   var uncovered: i128 = 0
   for second, power in powers {
@@ -20,10 +31,25 @@ pub fn work_on_empty(powers: [Watts], rider: Rider) -> i128 {
   (uncovered + units_per_whole - 1) / units_per_whole
 }
 
+pub spec fn rider_with(joules: WholeCapacity, critical_power: CriticalPower) -> Rider {
+  Rider { critical_power, capacity: Amount.units(joules * 1_000_000) }
+}
+
 // Returns the smallest capacity, in whole joules, that leaves no work on empty. Recovery depends on
 // the capacity, so each one that's tried takes a pass over the ride. A larger reserve never has a
 // lower balance, apart from rounding, which lets the search halve its range each time.
 pub fn capacity_that_fits(powers: [Watts], critical_power: CriticalPower) -> Int? {
+  // What's printed can be given as `--capacity`, and then there's no work on empty. With a joule
+  // less, there is.
+  claim if result is some(joules) {
+    WholeCapacity.of(joules) is some(capacity)
+      and work_on_empty(powers, rider_with(capacity, critical_power)) == 0
+      and (capacity == 1 or work_on_empty(powers, rider_with(capacity - 1, critical_power)) > 0)
+  }
+
+  claim (result is none)
+    == (work_on_empty(powers, rider_with(9_223_372_036_854, critical_power)) > 0)
+
   if not fits(max_capacity, powers, critical_power) { return none }
 
   var too_small = 0, large_enough = max_capacity
