@@ -1,7 +1,11 @@
 # Notes
 
 ## Open questions
-None.
+- **May the capacity that fits be slightly above the smallest, on an absurd ride?** Where it
+  takes a reserve far beyond any rider's, the rounding in recovery can make a capacity fail though a
+  smaller one fits. The ride `0,10000000250` then `200001,1045352832`, at 250 W, prints
+  11,000,001,191 J. A joule less doesn't fit, as rule 12 says, but two joules less does. Ruling that
+  out takes a pass over the ride for each nearby capacity, so it was left, to keep 21 days quick.
 
 ## Rules that must always hold
 1. The balance is never above the capacity and never below zero, at any second.
@@ -61,6 +65,8 @@ And the rest:
 - An easy second rounds the balance up to the next millionth of a joule, so that a long rest fills
   the reserve. That adds less than 0.004 J in an hour.
 - Printed balances, percentages and mean watts are rounded down.
+- The capacity that fits is at least 1 J, and may be at most 9,223,372,036,854 J.
+- PERCENT may be written `+60` or `060`, but not `60.0` or `60%`.
 - An empty power cell is a gap in the recording, so it counts as zero watts.
 - A power below zero is rejected however small it is, but -0 is zero.
 - Blank rows are skipped, but they and the header count toward line numbers.

@@ -2,7 +2,7 @@
 
 Shows when a ride drained a cyclist's anaerobic reserve (W′), and how well it refilled. It saves an
 SVG strip with one cell per second, from pale green (full) to dark purple (empty), and prints the
-three deepest dips.
+three deepest dips. It can also debrief a session, dip by dip.
 
 ## Running it
 Build it with `stet build`, which writes tmp/main. Then give it a ride, the rider's critical power
@@ -37,6 +37,37 @@ as one dip.
 The picture is written to a hidden file beside it, which is then renamed. If you stop a run partway,
 that file stays until the next time that you save a picture of the same name.
 
+## Debriefing a session
+Add `--debrief PERCENT`, with a whole number from 1 to 100, to list every dip that went below that
+percentage of the capacity. The cells have a tab between them, for pasting into a spreadsheet. With
+`--debrief 40`, the ride above prints this after its report:
+
+    Dips below 40%:
+    rank	start	effort	watts	from	lowest	empty	rest	watts	to	half
+    2	0:10:00	0:03:00	330	89%	17%	0:00:00	0:07:00	170	84%	0:02:54
+    1	0:20:00	0:03:00	350	84%	0%	0:00:11	0:07:00	170	81%	0:02:54
+    Time empty: 0:00:11
+    Work on empty: 1,059 J
+    Capacity that fits: 21,489 J
+
+A row covers the time from its dip's start until the next row's, or until the ride ends. The effort
+runs through the last second at the lowest balance. The remainder is the rest, with any unlisted
+dips.
+
+| Column | Meaning |
+|-|-|
+| rank | the dip's place among all dips, deepest first |
+| start, lowest | as in the report |
+| effort, rest | their lengths, each followed by its mean watts, with gaps as zero |
+| from | the balance just before the effort |
+| empty | the time that the balance was exactly zero |
+| to | the highest balance in the rest |
+| half | how long the rest took to win back half of what was missing, or `-` if it never did |
+
+The totals cover the whole ride, whatever PERCENT is. Work on empty is the work above critical power
+that the reserve couldn't cover. If there's any, the capacity is set too low, and the last line gives
+the smallest that leaves none, or `none` if even the largest that `--capacity` accepts is too small.
+
 ## What's proved
 The proofs are about runs that finish. They don't rule out running out of memory or disk.
 
@@ -65,10 +96,19 @@ The proofs are about runs that finish. They don't rule out running out of memory
   long gaps. No other ride does, so a ride with a power for every second never does, and nor does a
   rejected one. The counts of seconds that it's given are exact, and an empty cell is never taken
   for a 0. Its wording is only tested, and it's lost if standard error can't be written.
-- **The command** draws and reports on the ride and the rider that its command line names. It only
-  succeeds once the picture is saved and the report is printed. It saves no file but the picture,
-  and only after the ride was accepted, and the two names were found to be different files. It only
-  gives up with 1, 2 or 3, each for the reason given above. A signal or a closed pipe can end it too.
+- **The debrief** has one row for each dip below PERCENT, in time order, and no other. A row's rank
+  is the dip's place among all dips, so it's the report's if the dip is there. Each row ends just
+  where the next starts. The empty column adds up to the time empty, which counts every second at
+  zero.
+- **Work on empty** is the exact sum, rounded up to a joule. The capacity that fits is given just
+  when there's some. It leaves no work on empty, and a joule less does leave some, unless it's 1 J.
+  It's `none` just when 9,223,372,036,854 J doesn't fit. That no still smaller capacity fits is only
+  tested, and NOTES.md has an absurd ride on which one does.
+- **The command** draws, reports on and debriefs the ride and the rider that its command line names.
+  It only succeeds once the picture is saved and the report is printed, with the debrief after it if
+  one was asked for, and nothing else. It saves no file but the picture, and only after the ride was
+  accepted, and the two names were found to be different files. It only gives up with 1, 2 or 3,
+  each for the reason given above. A signal or a closed pipe can end it too.
 
 ## What's checked at run time
 The prover can't follow the exponential. So on every call the program checks that exp(-r) is from 0
@@ -82,6 +122,9 @@ across the whole range of rates.
 - That lines are counted as an editor counts them, and that a rejection is printed with its line and
   the right reason.
 - The words and numbers of the report, the wording of the warnings, and when a long gap gets one.
+- The debrief's effort, rest, watts, from, to and half columns, and writing its rows and totals as
+  text. These are compared with a slow model on generated rides. A script debriefs 21 days, which
+  takes a few seconds.
 - Which color a balance gets, each cell's SVG text, and all of the picture around the strip. Tests
   read the SVG back, and check that its badges and captions agree with the printed report, and that
   each time label stands at the time that it names.
