@@ -1,11 +1,16 @@
 # Notes
 
 ## Open questions
-- **May the capacity that fits be slightly above the smallest, on an absurd ride?** Where it
-  takes a reserve far beyond any rider's, the rounding in recovery can make a capacity fail though a
-  smaller one fits. The ride `0,10000000250` then `200001,1045352832`, at 250 W, prints
-  11,000,001,191 J. A joule less doesn't fit, as rule 12 says, but two joules less does. Ruling that
-  out takes a pass over the ride for each nearby capacity, so it was left, to keep 21 days quick.
+- **Should a `--start` above the capacity be refused?** The ticket doesn't say, and rule 1 forbids
+  that balance. It's a bad command line, since lowering it silently would hide a typing mistake.
+- **Is a part-spent start a dip, even if the ride opens with easy riding?** The ticket doesn't say.
+  It counts as one, from 0:00:00, as if the rider had just fallen from full. Otherwise a ride could
+  have its lowest balance, or its time empty, in no dip, against rules 6 and 14. So a climb that
+  comes before a fifth has been won back is part of that dip, and doesn't get a later start.
+- **Does the capacity that fits keep `--start` at the same joules?** It does, so that rule 12 holds
+  when only `--capacity` is changed. It's then never below the start, and it's `none` if the start
+  is too low for any capacity. A start that's barely enough can take a capacity far beyond any
+  rider's. A start that equals the capacity stays put too, where a ride without one starts full.
 
 ## Rules that must always hold
 1. The balance is never above the capacity and never below zero, at any second.
@@ -24,9 +29,12 @@
 10. The picture's marks and labels agree with the printed report.
 11. `--debrief` prints more after the usual report, and changes nothing else.
 12. A run with the capacity that fits has no work on empty, and one with a joule less has some.
+    Both runs keep any `--start`, and the second is refused if that puts the capacity below it.
 13. The debrief lists every dip below PERCENT once, and its rank, start and lowest agree with the
     report if it's there.
 14. No second belongs to two rows, and the empty column adds up to the time empty.
+15. `--start` changes no report or picture of a run that doesn't give it.
+16. On the same ride, a rider who starts with more never has less at any second.
 
 ## Other rules
 The owner has settled these, which SPEC.md leaves open:
@@ -53,11 +61,20 @@ The owner has settled these, which SPEC.md leaves open:
   it couldn't cover. The sum is rounded up to a joule.
 - **The capacity that fits** is the smallest whole number of joules that leaves no work on empty at
   the same critical power, or `none` if no capacity that the program accepts would.
+  On an absurd ride, rounding in recovery may leave it slightly above the smallest. The ride
+  `0,10000000250` then `200001,1045352832`, at 250 W, prints 11,000,001,191 J. A joule less doesn't
+  fit, but two joules less does.
+- **`--start`** is the balance just before the first second. It's written as `--capacity` is, but
+  may be 0. Percentages and colors are still shares of the capacity. It's the `from` of a row that
+  starts at 0:00:00, and the line under the picture's title gives it, rounded down.
 
 And the rest:
-- A ride starts with a full reserve, and a cell shows the balance at the end of its second.
+- Without `--start`, a ride starts with a full reserve.
+- A cell shows the balance at the end of its second. The starting balance has no cell, so it's never
+  a dip's lowest or part of the time empty, and a first second that refills it completely is no dip.
 - At exactly critical power the balance holds. Effort on an empty reserve leaves no debt.
 - A dip starts at the first second of its fall from the highest balance since the dip before.
+  The first starts at the first second that doesn't end with a full reserve.
 - A ride may have fewer than three dips.
 - The picture marks each printed dip with its printed rank, and gives it a caption on a line of its
   own. Each time label stands at the time that it names.
