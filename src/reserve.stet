@@ -3,7 +3,12 @@ import ./units { Amount, Joules, Watts }
 
 pub type CriticalPower = Amount where it > 0, "must be above zero"
 pub type Capacity = Amount where it > 0, "must be above zero"
-pub data Rider { critical_power: CriticalPower, capacity: Capacity }
+
+// `start` is the balance just before the ride's first second, or none for a full reserve.
+pub data Rider { critical_power: CriticalPower, capacity: Capacity, start: Joules? = none }
+  where (start else capacity) <= capacity
+
+pub fn Rider.starting_balance(self) -> Joules { @start else @capacity }
 
 // A fraction from 0 to 1, counted in parts of `whole`.
 const whole = 1_000_000_000_000_000
@@ -13,16 +18,16 @@ type Share = Int where 0 <= it <= whole
 // to one, and the floats' own rounding less than half of one.
 const max_error = 2
 
-// Returns the balance at the end of each second, for a ride that begins with a full reserve.
+// Returns the balance at the end of each second.
 pub fn Rider.balances(self, powers: [Watts]) -> List<Joules> {
   claim result.size == powers.size
   claim every balance in result { 0 <= balance <= @capacity }
   claim every second in 0..powers.size {
-    result[second]
-      == @after_second(if second == 0 { @capacity } else { result[second - 1] }, powers[second])
+    before = if second == 0 { @start else @capacity } else { result[second - 1] }
+    result[second] == @after_second(before, powers[second])
   }
 
-  var balances = List<Joules>(), balance: Joules = @capacity
+  var balances = List<Joules>(), balance = @starting_balance()
   for power in powers {
     balance = @after_second(balance, power)
     balances.push(balance)

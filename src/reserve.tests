@@ -37,6 +37,14 @@ test "a long rest fills the reserve completely" {
   expect rider.balances(steady(20_250, 1) + steady(0, 3600))[3600] == 20_000
 }
 
+test "the first second drains or refills from the starting balance" {
+  spent = Rider { ..rider, start: 8000 }
+  expect spent.balances([350, 250]) == [7900, 7900]
+  expect spent.balances([250]) == [8000] and spent.balances([9000]) == [0]
+  expect is_near(spent.balances([0])[0], 8149.066)
+  expect is_near(Rider { ..rider, start: 0 }.balances(steady(0, 80))[79], 12_642.411)
+}
+
 test "any rider and any powers stay in bounds" (anyone: Rider, powers: List<Watts>) {
   expect anyone.balances(powers).all(balance => 0 <= balance <= anyone.capacity)
 }
@@ -46,9 +54,10 @@ type Stretches = List<(WholeWatts, u8)>
 
 fn expect_closed_form(someone: Rider, stretches: Stretches) {
   capacity = F64(someone.capacity.units) / 1e6
+  start = F64((someone.start else someone.capacity).units) / 1e6
   var powers = List<Watts>(), expected = List<F64>()
   for (watts, seconds) in stretches {
-    from = expected.last() else capacity
+    from = expected.last() else start
     excess = F64(watts) - F64(someone.critical_power.units) / 1e6
     for second in 1..=Int(seconds) {
       powers.push(Amount.units(watts * 1_000_000))
@@ -76,6 +85,22 @@ test "rounding adds at most a millionth of a joule a second, even where it does 
 
 test "matches the closed form for each steady stretch" (stretches: Stretches) {
   expect_closed_form(rider, stretches)
+}
+
+type Start = Amount where 0 <= it <= 20_000
+
+test "matches the closed form from any start" (start: Start, stretches: Stretches) {
+  expect_closed_form(Rider { ..rider, start }, stretches)
+}
+
+test "a rider who starts with more never has less" (a: Start, b: Start, stretches: Stretches) {
+  powers =
+    stretches.flat_map(((watts, seconds)) => steady(Amount.units(watts * 1_000_000), seconds))
+  less = Rider { ..rider, start: min(a, b) }.balances(powers)
+  more = Rider { ..rider, start: max(a, b) }.balances(powers)
+  for second, from_full in rider.balances(powers) {
+    expect less[second] <= more[second] <= from_full
+  }
 }
 
 type LikelyCriticalPower = Amount where 0 < it <= 1000
