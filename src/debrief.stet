@@ -69,7 +69,7 @@ pub fn analyze(powers: [Watts], rider: Rider, percent: Percent) -> Debrief {
       )
 
     end = listed.get(index + 1)?.dip.start else balances.size
-    rows.push(row_until(end, ranked, powers, balances, rider.capacity))
+    rows.push(row_until(end, ranked, powers, balances, rider))
   }
 
   joules_on_empty = shortfall.work_on_empty(powers, rider)
@@ -90,7 +90,7 @@ fn row_until(
   ranked: RankedDip,
   powers: [Watts],
   balances: [Joules],
-  capacity: Capacity,
+  rider: Rider,
 ) -> Row {
   require ranked.dip.start < end <= balances.size, powers.size == balances.size
 
@@ -111,10 +111,10 @@ fn row_until(
   effort = Effort {
     seconds: rest_start - start,
     mean_watts: mean_watts(powers[start..rest_start]),
-    from: if start == 0 { capacity } else { balances[start - 1] },
+    from: if start == 0 { rider.starting_balance() } else { balances[start - 1] },
   }
 
-  rest = rest_after(lowest, powers[rest_start..end], balances[rest_start..end], capacity)
+  rest = rest_after(lowest, powers[rest_start..end], balances[rest_start..end], rider.capacity)
   empty_seconds = count_empty(balances[start..end])
   Row { rank: ranked.rank, dip: ranked.dip, effort, rest, empty_seconds }
 }

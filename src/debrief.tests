@@ -14,6 +14,23 @@ test "a rest includes unlisted dips, and its highest balance needn't be its last
   expect row.rest == Rest { seconds: 201, mean_watts: 1, to: 1000, half_seconds: 3 }
 }
 
+test "a row that opens the ride is from the starting balance, even if it only refills" {
+  [row] = analyze([each(300, 250, 0)], Rider { ..rider, start: 200 }, 50).rows
+    else panic("expected one row")
+  expect row.dip.start == 0 and row.effort.from == 200
+}
+
+test "the time on an empty start has its row" {
+  [row] = analyze([250, 250, 0], Rider { ..rider, start: 0 }, 1).rows else panic("expected one row")
+  expect row.dip == Dip { start: 0, lowest_at: 0, lowest: 0 } and row.empty_seconds == 2
+}
+
+test "a part-spent start is one dip with the next effort, unless a fifth is won back first" {
+  spent = Rider { ..rider, start: 500 }
+  expect analyze([200, 650], spent, 100).rows.map(row => row.dip.start) == [0]
+  expect analyze([200, 0, 650], spent, 100).rows.map(row => row.dip.start) == [0, 2]
+}
+
 test "exactly half of what was missing counts as half, and a millionth less doesn't" {
   expect rest_after(200, [0, 0, 0], [599.999999, 600, 700], 1000)?.half_seconds == 2
   expect rest_after(0.000001, [0, 0], [500, 500.000001], 1000)?.half_seconds == 2

@@ -152,6 +152,8 @@ spec fn is_swing(low: Joules, high: Joules, capacity: Capacity) -> Bool {
   low < high and 5 * (high.units - low.units) >= capacity.units - low.units
 }
 
+// A part-spent start counts as a fall from full, so that the ride opens in a dip. Otherwise its
+// lowest balance could be in none.
 spec fn balance_before(second: Size, balances: [Joules], capacity: Capacity) -> Joules {
   if 0 < second <= balances.size { balances[second - 1] } else { capacity }
 }

@@ -9,7 +9,7 @@ pub type WholeCapacity = Int where 1 <= it <= max_capacity
 // The millionths of a joule that the reserve couldn't cover, in the seconds before `end`.
 spec fn uncovered_before(end: Int, powers: [Watts], balances: [Joules], rider: Rider) -> Int {
   range_list(0, end).sum(second => {
-    before = balances.get(second - 1) else rider.capacity
+    before = balances.get(second - 1) else rider.start else rider.capacity
     max((powers.get(second) else 0).units - rider.critical_power.units - before.units, 0)
   })
 }
@@ -23,7 +23,7 @@ pub fn work_on_empty(powers: [Watts], rider: Rider) -> i128 {
   balances = rider.balances(powers)
   var uncovered: i128 = 0
   for second, power in powers {
-    before = if second == 0 { rider.capacity } else { balances[second - 1] }
+    before = if second == 0 { rider.starting_balance() } else { balances[second - 1] }
     excess = power - rider.critical_power
     if excess > before { uncovered += (excess - before).units }
   }

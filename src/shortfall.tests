@@ -17,6 +17,12 @@ test "work on empty leaves no debt" {
   expect work_on_empty([6250, 0, 471], rider) == 5000
 }
 
+test "the first second can only draw on the starting balance" {
+  expect work_on_empty([650], Rider { ..rider, start: 400 }) == 0
+  expect work_on_empty([750, 300], Rider { ..rider, start: 400 }) == 150
+  expect work_on_empty([350], Rider { ..rider, start: 0 }) == 100
+}
+
 test "a capacity that's used up exactly fits, and a millionth more takes another joule" {
   expect capacity_that_fits([850, 850], 250) == 1200
   expect capacity_that_fits([850, 850.000001], 250) == 1201
