@@ -45,7 +45,7 @@ pub fn analyze(powers: [Watts], rider: Rider, percent: Percent) -> Debrief {
   claim result.rows.sum(row => row.empty_seconds) == result.empty_seconds
 
   claim result.joules_on_empty == shortfall.work_on_empty(powers, rider)
-  spec fitting = shortfall.capacity_that_fits(powers, rider.critical_power)
+  spec fitting = shortfall.capacity_that_fits(powers, rider)
   claim match result.fit {
     :not_needed => result.joules_on_empty == 0
     :joules(joules) => result.joules_on_empty > 0 and fitting == joules
@@ -75,7 +75,7 @@ pub fn analyze(powers: [Watts], rider: Rider, percent: Percent) -> Debrief {
   joules_on_empty = shortfall.work_on_empty(powers, rider)
   fit: Fit = if joules_on_empty == 0 {
     :not_needed
-  } else if shortfall.capacity_that_fits(powers, rider.critical_power) is some(joules) {
+  } else if shortfall.capacity_that_fits(powers, rider) is some(joules) {
     :joules(joules)
   } else {
     :out_of_range

@@ -9,12 +9,17 @@ const million = 1_000_000
 // In millionths. `before` and `after` are the balances at the second's two ends.
 data Second { power: Int, before: Int, after: Int }
 
-fn rider_with(capacity: Int) -> Rider {
-  Rider { critical_power: Amount.units(critical_watts * million), capacity: Amount.units(capacity) }
+fn rider_with(capacity: Int, starting: Int?) -> Rider {
+  Rider {
+    critical_power: Amount.units(critical_watts * million),
+    capacity: Amount.units(capacity),
+    start: starting.map(units => Amount.units(units)),
+  }
 }
 
-fn seconds_of(powers: [Watts], capacity: Int) -> List<Second> {
-  balances = [capacity] + rider_with(capacity).balances(powers).map(balance => balance.units)
+fn seconds_of(powers: [Watts], capacity: Int, starting: Int?) -> List<Second> {
+  balances = [starting else capacity]
+    + rider_with(capacity, starting).balances(powers).map(balance => balance.units)
   List.filled_by(powers.size, at => {
     Second { power: powers[at].units, before: balances[at], after: balances[at + 1] }
   })
@@ -51,11 +56,11 @@ fn model_row(rank: Int, start: Size, seconds: [Second], capacity: Int) -> Text {
     + "\t{elapsed(rest.size)}\t{watts}\t{to}\t{half}"
 }
 
-fn model_rows(powers: [Watts], capacity: Int, percent: Int) -> List<Text> {
-  rider = rider_with(capacity)
+fn model_rows(powers: [Watts], capacity: Int, starting: Int?, percent: Int) -> List<Text> {
+  rider = rider_with(capacity, starting)
   all = dips.below(rider.balances(powers), rider.capacity, 100).map(ranked => ranked.dip)
   listed = all.filter(dip => 100 * dip.lowest.units < percent * capacity)
-  seconds = seconds_of(powers, capacity)
+  seconds = seconds_of(powers, capacity, starting)
   List.filled_by(listed.size, index => {
     dip = listed[index]
     rank = 1 + all.count(other => (other.lowest, other.start) < (dip.lowest, dip.start))
@@ -77,23 +82,18 @@ table watts_at(pace: Pace) -> Watts {
   :sprint   => 650.25
 }
 
-test "the debrief agrees with the model" (
-  stretches: Stretches,
-  half_joules: HalfJoules,
-  percent: dips.Percent,
-) {
+fn expect_model(stretches: Stretches, capacity: Int, starting: Int?, percent: dips.Percent) {
   powers = stretches.flat_map(((pace, length)) => List.filled(length, watts_at(pace)))
-  capacity = half_joules * million / 2
-  rider = rider_with(capacity)
+  rider = rider_with(capacity, starting)
   text = debrief_text(debrief.analyze(powers, rider, percent), rider.capacity)
   lines = text.lines().map(line => "{line}")
 
-  rows = model_rows(powers, capacity, percent)
+  rows = model_rows(powers, capacity, starting, percent)
   expect lines[0] == "Dips below {percent}%:{if rows.is_empty() { " none" } else { "" }}"
   totals_start = if rows.is_empty() { 1 } else { 2 + rows.size }
   expect lines[totals_start - rows.size..totals_start] == rows
 
-  seconds = seconds_of(powers, capacity)
+  seconds = seconds_of(powers, capacity, starting)
   work = uncovered(seconds).ceil_div(million)
   totals = lines[totals_start..]
   expect totals[0] == "Time empty: {time_empty(seconds)}"
@@ -101,8 +101,36 @@ test "the debrief agrees with the model" (
   expect totals.size == if work == 0 { 2 } else { 3 }
   if work == 0 { return }
 
+  // On a ride this small, only a start can be too low for every capacity.
+  if starting is not none and totals[2] == "Capacity that fits: none" {
+    expect uncovered(seconds_of(powers, 9_223_372_036_854 * million, starting)) > 0
+    return
+  }
+
   digits = totals[2].trim_prefix("Capacity that fits: ").trim_suffix(" J").replace(",", "")
   fitting = digits.to_int() else panic("no capacity")
-  expect uncovered(seconds_of(powers, fitting * million)) == 0
-  expect fitting == 1 or uncovered(seconds_of(powers, (fitting - 1) * million)) > 0
+  expect uncovered(seconds_of(powers, fitting * million, starting)) == 0
+
+  less = (fitting - 1) * million
+  expect less == 0 or less < (starting else 0) or uncovered(seconds_of(powers, less, starting)) > 0
+}
+
+test "the debrief agrees with the model" (
+  stretches: Stretches,
+  half_joules: HalfJoules,
+  percent: dips.Percent,
+) {
+  expect_model(stretches, half_joules * million / 2, none, percent)
+}
+
+type Tenths = Int where 0 <= it <= 10
+
+test "the debrief agrees with the model from any start" (
+  stretches: Stretches,
+  half_joules: HalfJoules,
+  tenths_full: Tenths,
+  percent: dips.Percent,
+) {
+  capacity = half_joules * million / 2
+  expect_model(stretches, capacity, capacity * tenths_full / 10, percent)
 }

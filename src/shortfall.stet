@@ -1,5 +1,6 @@
-// The work that a ride asked of an empty reserve, which shows that the capacity is set too low.
-import ./reserve { CriticalPower, Rider }
+// The work that a ride asked of an empty reserve, which shows that the capacity or the start is too
+// low.
+import ./reserve { Rider }
 import ./units { Amount, Joules, Watts, units_per_whole }
 
 // The largest whole number that `--capacity` accepts.
@@ -31,38 +32,43 @@ pub fn work_on_empty(powers: [Watts], rider: Rider) -> i128 {
   (uncovered + units_per_whole - 1) / units_per_whole
 }
 
-pub spec fn rider_with(joules: WholeCapacity, critical_power: CriticalPower) -> Rider {
-  Rider { critical_power, capacity: Amount.units(joules * 1_000_000) }
+// Whether `--capacity` accepts this many joules, beside that `--start`.
+spec fn is_accepted(joules: Int, start: Joules?) -> Bool {
+  1 <= joules <= 9_223_372_036_854 and (start else 0).units <= joules * 1_000_000
 }
 
-// Returns the smallest capacity, in whole joules, that leaves no work on empty. Recovery depends on
-// the capacity, so each one that's tried takes a pass over the ride. A larger reserve never has a
-// lower balance, apart from rounding, which lets the search halve its range each time.
-pub fn capacity_that_fits(powers: [Watts], critical_power: CriticalPower) -> Int? {
+spec fn is_enough(joules: Int, powers: [Watts], rider: Rider) -> Bool {
+  is_accepted(joules, rider.start)
+    and work_on_empty(powers, Rider { ..rider, capacity: Amount.units(joules * 1_000_000) }) == 0
+}
+
+// Returns the smallest capacity, in whole joules, that leaves no work on empty at the rider's
+// critical power and start. Recovery depends on the capacity, so each one that's tried takes a pass
+// over the ride. A larger reserve never has a lower balance, apart from rounding, which lets the
+// search halve its range each time.
+pub fn capacity_that_fits(powers: [Watts], rider: Rider) -> Int? {
   // What's printed can be given as `--capacity`, and then there's no work on empty. With a joule
-  // less, there is.
+  // less, there is, or else the command line is refused.
   claim if result is some(joules) {
-    WholeCapacity.of(joules) is some(capacity)
-      and work_on_empty(powers, rider_with(capacity, critical_power)) == 0
-      and (capacity == 1 or work_on_empty(powers, rider_with(capacity - 1, critical_power)) > 0)
+    is_enough(joules, powers, rider) and not is_enough(joules - 1, powers, rider)
   }
 
-  claim (result is none)
-    == (work_on_empty(powers, rider_with(9_223_372_036_854, critical_power)) > 0)
+  claim (result is none) == not is_enough(9_223_372_036_854, powers, rider)
 
-  if not fits(max_capacity, powers, critical_power) { return none }
+  if not fits(max_capacity, powers, rider) { return none }
 
   var too_small = 0, large_enough = max_capacity
   while large_enough - too_small > 1 {
     // A real capacity is tiny beside the largest, so climbing from below saves half of the passes.
     guess = min((too_small + large_enough) / 2, 256 * (too_small + 1))
-    if fits(guess, powers, critical_power) { large_enough = guess } else { too_small = guess }
+    if fits(guess, powers, rider) { large_enough = guess } else { too_small = guess }
   }
 
   large_enough
 }
 
-fn fits(joules: WholeCapacity, powers: [Watts], critical_power: CriticalPower) -> Bool {
+fn fits(joules: WholeCapacity, powers: [Watts], rider: Rider) -> Bool {
   capacity = Amount.units(joules * units_per_whole)
-  work_on_empty(powers, Rider { critical_power, capacity }) == 0
+  if rider.start is some(start) and start > capacity { return false }
+  work_on_empty(powers, Rider { ..rider, capacity }) == 0
 }

@@ -24,14 +24,31 @@ test "the first second can only draw on the starting balance" {
 }
 
 test "a capacity that's used up exactly fits, and a millionth more takes another joule" {
-  expect capacity_that_fits([850, 850], 250) == 1200
-  expect capacity_that_fits([850, 850.000001], 250) == 1201
-  expect capacity_that_fits([250.5], 250) == 1
+  expect capacity_that_fits([850, 850], rider) == 1200
+  expect capacity_that_fits([850, 850.000001], rider) == 1201
+  expect capacity_that_fits([250.5], rider) == 1
 }
 
 test "the largest capacity can fit, and beyond it none does" {
-  expect capacity_that_fits([9_223_372_036_854, 500], 250) == 9_223_372_036_854
-  expect capacity_that_fits([9_223_372_036_854, 500.000001], 250) is none
+  expect capacity_that_fits([9_223_372_036_854, 500], rider) == 9_223_372_036_854
+  expect capacity_that_fits([9_223_372_036_854, 500.000001], rider) is none
+}
+
+test "the start stays put, so a larger capacity only helps by refilling faster" {
+  // A second at rest takes 400 J to 550 J once the capacity is 1,195 J.
+  spent = Rider { ..rider, start: 400 }
+  expect capacity_that_fits([0, 800], spent) == 1195
+  expect capacity_that_fits([650.000001], spent) is none
+  expect capacity_that_fits([0, 901], spent) is none
+}
+
+test "no capacity below the start fits" {
+  expect capacity_that_fits([300], Rider { ..rider, start: 400 }) == 400
+  expect capacity_that_fits([300], Rider { ..rider, start: 400.000001 }) == 401
+
+  beyond_whole: Joules = 9_223_372_036_854.5
+  expect capacity_that_fits([300], Rider { ..rider, capacity: beyond_whole, start: beyond_whole })
+    is none
 }
 
 type SmallPower = Amount where 0 <= it <= 20
@@ -46,5 +63,18 @@ test "it's the capacity that trying each in turn finds first" (powers: List<Smal
     joules += 1
   }
 
-  expect capacity_that_fits(ride, 10) == joules
+  expect capacity_that_fits(ride, Rider { ..rider, critical_power: 10 }) == joules
+}
+
+test "from a start too, no capacity before it fits" (powers: List<SmallPower>, start: SmallPower) {
+  ride: List<Watts> = powers.map(power => power)
+  spent = Rider { critical_power: 10, capacity: 20, start }
+  first = List.filled_by(500, index => index + 1).first_where(joules => {
+    capacity = Amount.units(joules * 1_000_000)
+    start <= capacity and work_on_empty(ride, Rider { ..spent, capacity }) == 0
+  })
+
+  // A start that's barely enough can take billions of joules, which are too many to try in turn.
+  fitting = capacity_that_fits(ride, spent)
+  expect if first is none { (fitting else 501) > 500 } else { fitting == first }
 }
