@@ -10,20 +10,23 @@ import ./report
 import ./reserve { Capacity, CriticalPower, Rider }
 import ./ride { Ride }
 import ./ride_file { ReadError }
+import ./units { Joules }
 
 // Paints a ride's anaerobic reserve (W′) second by second, and prints its three deepest dips.
 data Options {
   ride: cli.File,                 // a CSV file with a timestamp and a power in each row
   critical_power: CriticalPower,  // the rider's critical power, in watts
   capacity: Capacity,             // the rider's reserve capacity (W′), in joules
+  start: Joules?,                 // the balance just before the first second, if it isn't full
   out: cli.File,                  // where to save the strip, as SVG
   debrief: Percent?,              // also go through each dip below this percentage of the capacity
-}
+} where (start else capacity) <= capacity, "--start can't be above --capacity"
 
 Options is cli.Cli {
   ride as "RIDE",
   critical_power as "--cp WATTS",
   capacity as "--capacity JOULES",
+  start as "--start JOULES",
   out as "-o --out FILE",
   debrief as "--debrief PERCENT"
 }
@@ -44,7 +47,7 @@ claim before io.save_with(path, _, _) {
 }
 
 spec fn rider_in(options: Options) -> Rider {
-  Rider { critical_power: options.critical_power, capacity: options.capacity }
+  Rider { critical_power: options.critical_power, capacity: options.capacity, start: options.start }
 }
 
 fn main() -> u8 {
@@ -147,7 +150,12 @@ fn main() -> u8 {
   warn_of_long_gaps(ride)
   warn_if_sparse(ride)
 
-  rider = Rider { critical_power: options.critical_power, capacity: options.capacity }
+  rider = Rider {
+    critical_power: options.critical_power,
+    capacity: options.capacity,
+    start: options.start,
+  }
+
   balances = rider.balances(ride.power_by_second())
   cells = ramp.cells(balances, rider.capacity)
   deepest = dips.deepest(balances, rider.capacity)

@@ -500,3 +500,109 @@ test "a debrief doesn't change the report, the warnings, the picture or a reject
     expect read_file("strip.svg") == picture_before
   })
 }
+
+fn expect_printed(ride: Str, options: Str, stdout: Str) {
+  with_ride(ride, () => {
+    expect run_command("{command} {options}") == CommandResult { stdout }
+  })
+}
+
+test "a climb drains from the starting balance, and percentages are of the capacity"
+    with scenarios {
+  (option, lowest) = each(
+    ("--start 8000", "2,000 J (10%) at 0:00:59"),
+    ("--start 5000.5", "0 J (0%) at 0:00:50"),
+    ("--start 0", "0 J (0%) at 0:00:00"),
+    ("--start 20000", "14,000 J (70%) at 0:00:59"),
+    ("", "14,000 J (70%) at 0:00:59"),
+  )
+  expect_printed(
+    ride_of([(60, 350)]),
+    option,
+    "Deepest dips:\n1. starts at 0:00:00, lowest {lowest}\n",
+  )
+}
+
+test "--start is written as --capacity is" with scenarios {
+  start = each("8000", "+8000", "08000", "8e3", "8000.999999")
+  stdout = "Deepest dips:\n1. starts at 0:00:00, lowest 7,900 J (39%) at 0:00:00\n"
+  expect_printed("0,350\n", "--start {start}", stdout)
+}
+
+test "a start that's negative, above the capacity or no number is refused" with scenarios {
+  start = each("-1", "-0.000001", "-0.0000001", "20000.000001", "1e30", "40%", "8,000", "nan", "")
+  with_ride(ride_of([(3, 350)]), () => {
+    run = run_command("{command} --start {start}")
+    expect run.exit_code == 2 and run.stdout == "" and run.stderr.contains("--start")
+    expect read_file("strip.svg") == "old"
+  })
+}
+
+test "the help has --start" with scenarios {
+  with_ride("", () => {
+    expect run_command("--help").stdout.contains("--start JOULES")
+  })
+}
+
+test "a full start stays full on an easy ride" with scenarios {
+  stdout = "No dips: the reserve stayed full.\n"
+  expect_printed(ride_of([(5, 200), (5, 250)]), "--start 20000", stdout)
+}
+
+test "a part-spent start is reported even if the ride never drains it" with scenarios {
+  (watts, lowest) = each((250, "8,000 J"), (150, "8,059 J"))
+  stdout = "Deepest dips:\n1. starts at 0:00:00, lowest {lowest} (40%) at 0:00:00\n"
+  expect_printed(ride_of([(60, watts)]), "--start 8000", stdout)
+}
+
+test "a start adds no cell, and colors are still shares of the capacity" with scenarios {
+  with_ride("100,5250\n101,5250\n102,5250\n", () => {
+    expect run_command("{command} --start 15000").exit_code == 0
+    expect saved_cells() == ["#ee7624", "#b81e3c", "#2e0a30"]
+  })
+}
+
+test "a row that starts at 0:00:00 is from the starting balance" with scenarios {
+  stdout = """
+    Deepest dips:
+    1. starts at 0:00:00, lowest 2,000 J (10%) at 0:00:59
+    2. starts at 0:03:00, lowest 2,621 J (13%) at 0:03:49
+    Dips below 50%:
+    {header}
+    1\t0:00:00\t0:01:00\t350\t40%\t10%\t0:00:00\t0:02:00\t150\t50%\t-
+    2\t0:03:00\t0:00:50\t400\t50%\t13%\t0:00:00\t0:00:30\t100\t30%\t-
+    Time empty: 0:00:00
+    Work on empty: 0 J
+
+    """
+  ride = ride_of([(60, 350), (120, 150), (50, 400), (30, 100)])
+  expect_printed(ride, "--start 8000 --debrief 50", stdout)
+}
+
+test "a ride that opens with a rest refills from the starting balance" with scenarios {
+  stdout = """
+    Deepest dips:
+    1. starts at 0:05:40, lowest 379 J (1%) at 0:06:31
+    2. starts at 0:03:20, lowest 1,890 J (9%) at 0:04:09
+    3. starts at 0:01:00, lowest 4,073 J (20%) at 0:01:49
+    Dips below 40%:
+    {header}
+    3\t0:01:00\t0:00:50\t450\t70%\t20%\t0:00:00\t0:01:30\t100\t59%\t-
+    2\t0:03:20\t0:00:50\t450\t59%\t9%\t0:00:00\t0:01:30\t100\t53%\t-
+    1\t0:05:40\t0:00:52\t450\t53%\t1%\t0:00:00\t0:00:20\t100\t15%\t-
+    Time empty: 0:00:00
+    Work on empty: 0 J
+
+    """
+  ride = ride_of([(60, 150)] + intervals(2, (50, 450), (90, 100)) + [(52, 450), (20, 100)])
+  expect_printed(ride, "--start 12000 --debrief 40", stdout)
+}
+
+test "the capacity that fits is for a run with the same start" with scenarios {
+  with_ride(ride_of([(120, 150), (70, 450)]), () => {
+    expect debrief_with("20000 --start 8000").ends_with("Capacity that fits: 22,531 J\n")
+    expect debrief_with("22531 --start 8000").ends_with("Work on empty: 0 J\n")
+    expect debrief_with("22530 --start 8000").ends_with("1 J\nCapacity that fits: 22,531 J\n")
+    expect debrief_with("20000 --start 1000").ends_with("Capacity that fits: none\n")
+  })
+}
