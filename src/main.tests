@@ -562,6 +562,23 @@ test "a start adds no cell, and colors are still shares of the capacity" with sc
   })
 }
 
+test "the line under the title gives the start, rounded down, just if it's given" with scenarios {
+  (option, words) = each(
+    ("--start 8000.9", "starting at 8,000 J, "),
+    ("--start 0", "starting at 0 J, "),
+    ("--start 20000", "starting at 20,000 J, "),
+    ("", ""),
+  )
+  with_ride("0,350\n", () => {
+    run = run_command("{command} {option}")
+    svg = read_file("strip.svg") else panic("no picture")
+    expect svg.contains(">Critical power 250 W, {words}one cell per second<")
+    expect svg.contains(">full, 20,000 J<")
+    readback.expect_marks_match(svg, run.stdout)
+    readback.expect_times_match(svg)
+  })
+}
+
 test "a row that starts at 0:00:00 is from the starting balance" with scenarios {
   stdout = """
     Deepest dips:

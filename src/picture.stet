@@ -139,9 +139,10 @@ fn minute_tick(layout: Layout, column: Size) -> Html {
 
 fn heading(rider: Rider) -> Html {
   watts = rider.critical_power.text().without_trailing_zeros()
+  starting = rider.start.map(start => ", starting at {report.joules(start)}") else ""
   """
     <text x="{strip_left}" y="40" font-size="22" font-weight="bold">W′ balance</text>
-    <text x="{strip_left}" y="62">Critical power {watts} W, one cell per second</text>
+    <text x="{strip_left}" y="62">Critical power {watts} W{starting}, one cell per second</text>
 
     """
 }
