@@ -41,6 +41,10 @@ pub fn analyze(powers: [Watts], rider: Rider, percent: Percent) -> Debrief {
     row.dip.start < row.end() == (result.rows.get(index + 1)?.dip.start else powers.size)
   }
 
+  claim every row in result.rows {
+    if row.dip.start == 0 { row.effort.from == (rider.start else rider.capacity) }
+  }
+
   claim result.empty_seconds == rider.balances(powers).count(balance => balance == 0)
   claim result.rows.sum(row => row.empty_seconds) == result.empty_seconds
 
@@ -61,6 +65,7 @@ pub fn analyze(powers: [Watts], rider: Rider, percent: Percent) -> Debrief {
       row.rank == listed[at].rank
         and row.dip == listed[at].dip
         and row.dip.start < row.end() == (listed.get(at + 1)?.dip.start else balances.size)
+        and (row.dip.start > 0 or row.effort.from == rider.starting_balance())
     }
 
     invariant rows.sum(row => row.empty_seconds)
@@ -96,6 +101,7 @@ fn row_until(
 
   claim result.rank == ranked.rank and result.dip == ranked.dip
   claim result.effort.seconds > 0 and result.end() == end
+  claim if ranked.dip.start == 0 { result.effort.from == rider.starting_balance() }
   claim result.empty_seconds == balances[ranked.dip.start..end].count(balance => balance == 0)
 
   // The effort runs through the row's last second at the lowest balance.

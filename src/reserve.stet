@@ -36,6 +36,19 @@ pub fn Rider.balances(self, powers: [Watts]) -> List<Joules> {
   balances
 }
 
+// On the same ride, a rider who starts with more never has less. One with no start begins full.
+pub proof fn more_is_never_less(rider: Rider, other: Rider, powers: [Watts], second: Size) {
+  require rider.critical_power == other.critical_power, rider.capacity == other.capacity
+  require (rider.start else rider.capacity) >= (other.start else other.capacity)
+  require second < powers.size
+
+  claim if rider.balances(powers) returns more {
+    if other.balances(powers) returns less { more[second] >= less[second] }
+  }
+
+  if second > 0 { more_is_never_less(rider, other, powers, second - 1) }
+}
+
 // A watt for a second is a joule. Effort on an empty reserve leaves no debt to pay back.
 fn Rider.after_second(self, balance: Joules, power: Watts) -> Joules {
   require balance <= @capacity
