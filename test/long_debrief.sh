@@ -3,7 +3,7 @@
 set -eu
 
 debrief() {
-  "$PROGRAM" ride.csv --cp 250 --capacity "$1" -o /dev/null --debrief 100 > out
+  "$PROGRAM" ride.csv --cp 250 -o /dev/null --debrief 100 --capacity "$@" > out
 }
 
 # Every other second empties the reserve, which makes the most dips. They all tie, so each row's rank
@@ -22,6 +22,16 @@ debrief 696
 test "$(tail -n 1 out)" = 'Work on empty: 0 J'
 debrief 695
 test "$(tail -n 1 out)" = 'Capacity that fits: 696 J'
+
+# From a start of 400 J in 500 J, all but the first four efforts empty the reserve.
+debrief 500 --start 400
+test "$(awk -F '\t' '$2 == "0:00:00" { print $5, $6 }' out)" = '80% 38%'
+tail -n 3 out > totals
+diff - totals <<'END'
+Time empty: 251:59:57
+Work on empty: 12,034,257 J
+Capacity that fits: 696 J
+END
 
 # The work on empty is 1,814,401 times the excess, less the capacity, which is too much for an Int.
 awk 'BEGIN { for (t = 0; t <= 1814400; t++) print t ",9000000000000" }' > ride.csv
