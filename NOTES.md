@@ -10,7 +10,8 @@
 - **Does the capacity that fits keep `--start` at the same joules?** It does, so that rule 12 holds
   when only `--capacity` is changed. It's then never below the start, and it's `none` if the start
   is too low for any capacity. A start that's barely enough can take a capacity far beyond any
-  rider's. A start that equals the capacity stays put too, where a ride without one starts full.
+  rider's, and then rounding can leave it above the smallest, as on an absurd ride. A start that
+  equals the capacity stays put too, where a ride without one starts full.
 
 ## Rules that must always hold
 1. The balance is never above the capacity and never below zero, at any second.

@@ -37,6 +37,20 @@ as one dip.
 The picture is written to a hidden file beside it, which is then renamed. If you stop a run partway,
 that file stays until the next time that you save a picture of the same name.
 
+## Starting with a part-spent reserve
+A ride starts full, unless `--start JOULES` gives the balance just before its first second. That
+suits a climb that's cut out of a longer file. It's written as `--capacity` is, and may be from 0 to
+the capacity. With `--start 8000`, the ride above prints:
+
+    Deepest dips:
+    1. starts at 0:00:00, lowest 0 J (0%) at 0:02:13
+    2. starts at 0:20:00, lowest 0 J (0%) at 0:22:46
+    3. starts at 0:10:00, lowest 1,872 J (9%) at 0:12:59
+
+Percentages and colors are still shares of the capacity. The start has no cell, but the line under
+the picture's title gives it. A rider who starts part-spent is already in a dip, so the first one
+starts at 0:00:00 even if the ride opens with a rest, unless its first second fills the reserve.
+
 ## Debriefing a session
 Add `--debrief PERCENT`, with a whole number from 1 to 100, to list every dip that went below that
 percentage of the capacity. The cells have a tab between them, for pasting into a spreadsheet. With
@@ -59,7 +73,7 @@ dips.
 | rank | the dip's place among all dips, deepest first |
 | start, lowest | as in the report |
 | effort, rest | their lengths, each followed by its mean watts, with gaps as zero |
-| from | the balance just before the effort |
+| from | the balance just before the effort, which at 0:00:00 is the starting balance |
 | empty | the time that the balance was exactly zero |
 | to | the highest balance in the rest |
 | half | how long the rest took to win back half of what was missing, or `-` if it never did |
@@ -67,12 +81,17 @@ dips.
 The totals cover the whole ride, whatever PERCENT is. Work on empty is the work above critical power
 that the reserve couldn't cover. If there's any, the capacity is set too low, and the last line gives
 the smallest that leaves none, or `none` if even the largest that `--capacity` accepts is too small.
+With `--start`, it may be the start that's too low. Each capacity is tried from those same joules, so
+a larger one only helps by refilling faster, and often the answer is `none`.
 
 ## What's proved
 The proofs are about runs that finish. They don't rule out running out of memory or disk.
 
 - **The balance** is never above the capacity or below zero, at any second. A second above critical
   power drains exactly the excess, down to zero, and a second below it never drains anything.
+- **The start.** The first second begins from `--start`, or from the capacity without it. On the same
+  ride, with the same critical power and capacity, a rider who starts with more never has less at any
+  second.
 - **Recovery** keeps to the rider's own rate. With r as the watts to spare over the capacity, an easy
   second leaves from 1 - r to 1 / (1 + r) of what was missing, apart from rounding. For a capacity of
   up to 100 million joules, it always wins back some of what's missing, and at most a millionth of a
@@ -99,12 +118,13 @@ The proofs are about runs that finish. They don't rule out running out of memory
 - **The debrief** has one row for each dip below PERCENT, in time order, and no other. A row's rank
   is the dip's place among all dips, so it's the report's if the dip is there. Each row ends just
   where the next starts. The empty column adds up to the time empty, which counts every second at
-  zero.
+  zero. If a row starts at 0:00:00, its from is the starting balance.
 - **Work on empty** is the exact sum, rounded up to a joule. The capacity that fits is given just
-  when there's some. It leaves no work on empty, and a joule less does leave some, unless it's 1 J.
-  It's `none` just when 9,223,372,036,854 J doesn't fit. That no still smaller capacity fits is only
-  tested, and NOTES.md has an absurd ride on which one does.
-- **The command** draws, reports on and debriefs the ride and the rider that its command line names.
+  when there's some. With the same `--start`, it's accepted and leaves no work on empty. A joule less
+  does leave some, unless that's 0 J or below the start. It's `none` just when 9,223,372,036,854 J
+  doesn't fit. That no still smaller capacity fits is only tested, and NOTES.md has an absurd ride on
+  which one does.
+- **The command** draws, reports on and debriefs the ride, rider and start on its command line.
   It only succeeds once the picture is saved and the report is printed, with the debrief after it if
   one was asked for, and nothing else. It saves no file but the picture, and only after the ride was
   accepted, and the two names were found to be different files. It only gives up with 1, 2 or 3,
@@ -122,9 +142,9 @@ across the whole range of rates.
 - That lines are counted as an editor counts them, and that a rejection is printed with its line and
   the right reason.
 - The words and numbers of the report, the wording of the warnings, and when a long gap gets one.
-- The debrief's effort, rest, watts, from, to and half columns, and writing its rows and totals as
-  text. These are compared with a slow model on generated rides. A script debriefs 21 days, which
-  takes a few seconds.
+- The debrief's effort, rest, watts, to and half columns, its from after 0:00:00, and writing its
+  rows and totals as text. These are compared with a slow model on generated rides, with and without
+  a start. A script debriefs 21 days, which takes a few seconds.
 - Which color a balance gets, each cell's SVG text, and all of the picture around the strip. Tests
   read the SVG back, and check that its badges and captions agree with the printed report, and that
   each time label stands at the time that it names.
