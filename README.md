@@ -85,50 +85,52 @@ With `--start`, it may be the start that's too low. Each capacity is tried from 
 a larger one only helps by refilling faster, and often the answer is `none`.
 
 ## What's proved
-The proofs are about runs that finish. They don't rule out running out of memory or disk.
+The proofs are about runs that finish. They don't rule out a crash, or running out of memory or disk.
+They cover what's worked out from the ride and the options. Reading those from text, and writing the
+answers as text or SVG, are only tested.
 
 - **The balance** is never above the capacity or below zero, at any second. A second above critical
   power drains exactly the excess, down to zero, and a second below it never drains anything.
 - **The start.** The first second begins from `--start`, or from the capacity without it. On the same
   ride, with the same critical power and capacity, a rider who starts with more never has less at any
   second.
-- **Recovery** keeps to the rider's own rate. With r as the watts to spare over the capacity, an easy
-  second leaves from 1 - r to 1 / (1 + r) of what was missing, apart from rounding. For a capacity of
-  up to 100 million joules, it always wins back some of what's missing, and at most a millionth of a
-  joule more than the rider had to spare. This rests on the check below. That the curve between those
-  bounds is the exponential is only tested.
+- **Recovery** keeps to the rider's own rate. Let r be the watts below critical power, divided by the
+  capacity. An easy second leaves between 1 - r and 1 / (1 + r) of what was missing, apart from
+  rounding. For a capacity of up to 100 million joules, it always wins something back, and at most a
+  millionth of a joule more than the rider had to spare. This rests on the run-time check below. That
+  the curve between those bounds is the exponential is only tested.
 - **The ride file.** Every row but a header or a blank one becomes one reading, in order. A file
   with a bad row is rejected with the line of the first one, and any other file that has a reading
-  is accepted. A row is bad if it can't be read, its power is negative, or its timestamp isn't later
-  than the one before it, is written another way, or is more than 21 days after the first. The
-  proof takes the rows and their line numbers from the csv library. Those numbers, and what a header
-  or a cell's text means, are only tested.
+  is accepted. A row is bad if it can't be read or its power is negative. It's also bad if its
+  timestamp isn't later than the one before, mixes seconds with dates, or is more than 21 days after
+  the first. Splitting the file into rows, and numbering its lines, are only tested.
 - **The strip** has one balance, one color and one drawn cell for each second from the first
   timestamp to the last, in order. Each power is used at its own second, and every other second is
   zero watts. Two seconds with the same balance get the same color. Each cell's place is inside the
-  picture, at least two pixels wide, and clear of the other cells. Writing that place and color as
-  an SVG `rect` is only tested.
-- **The dips** start, bottom out and end just where NOTES.md says, and none is missed. The chosen
-  ones are the three deepest, deepest first, with ties going to the earlier. The first of them has
-  the lowest balance of the whole ride.
-- **A sparse recording,** as NOTES.md defines it, always gets its warning, once and after any of
-  long gaps. No other ride does, so a ride with a power for every second never does, and nor does a
-  rejected one. The counts of seconds that it's given are exact, and an empty cell is never taken
-  for a 0. Its wording is only tested, and it's lost if standard error can't be written.
+  picture, at least two pixels wide, and clear of the other cells.
+- **The dips** start, bottom out and end just where NOTES.md says, and none is missed. The report's
+  are the three deepest, deepest first, with ties going to the earlier. The first of them has the
+  lowest balance that any second ends with. `--start` itself doesn't count, so it may be lower still.
+- **A sparse recording,** as NOTES.md defines it, always gets its warning, once, after any warnings
+  of long gaps. No other ride does, and nor does a rejected one. The warning's counts of seconds are
+  exact, and a written 0 counts as a power where an empty cell doesn't. The warning is lost if
+  standard error can't be written.
 - **The debrief** has one row for each dip below PERCENT, in time order, and no other. A row's rank
-  is the dip's place among all dips, so it's the report's if the dip is there. Each row ends just
-  where the next starts. The empty column adds up to the time empty, which counts every second at
-  zero. If a row starts at 0:00:00, its from is the starting balance.
-- **Work on empty** is the exact sum, rounded up to a joule. The capacity that fits is given just
-  when there's some. With the same `--start`, it's accepted and leaves no work on empty. A joule less
-  does leave some, unless that's 0 J or below the start. It's `none` just when 9,223,372,036,854 J
-  doesn't fit. That no still smaller capacity fits is only tested, and NOTES.md has an absurd ride on
-  which one does.
-- **The command** draws, reports on and debriefs the ride, rider and start on its command line.
-  It only succeeds once the picture is saved and the report is printed, with the debrief after it if
-  one was asked for, and nothing else. It saves no file but the picture, and only after the ride was
-  accepted, and the two names were found to be different files. It only gives up with 1, 2 or 3,
-  each for the reason given above. A signal or a closed pipe can end it too.
+  is the dip's place among all dips, so it agrees with the report. Each row ends just where the next
+  starts. The `empty` column adds up to the time empty, which counts every second that ends at zero.
+  If a row starts at 0:00:00, its `from` is the starting balance.
+- **Work on empty** is the exact sum, rounded up to a joule.
+- **The capacity that fits** is given just when there's work on empty. Run the ride again with it and
+  the same `--start`, and there's no work on empty. With a joule less there is some, or the command
+  line is refused. It's `none` just when the largest capacity, 9,223,372,036,854 J, doesn't fit.
+  That no still smaller capacity fits is only tested, and rounding can make it false, even after
+  `none`. NOTES.md has an absurd ride that shows this. So can an ordinary ride whose `--start` is
+  barely enough, where the capacities in question are far beyond any rider's.
+- **The command** uses the ride, rider and start on its command line for the picture, the report and
+  the debrief. It only succeeds once the picture is saved and the report is printed. Standard output
+  has just the report, and then the debrief if one was asked for. It saves no file but the picture,
+  and only after it has accepted the ride and found that the two are different files. It only exits
+  with 1, 2 or 3 for the reasons under "Running it". A signal or a closed pipe can end it too.
 
 ## What's checked at run time
 The prover can't follow the exponential. So on every call the program checks that exp(-r) is from 0
