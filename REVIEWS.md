@@ -36,3 +36,40 @@ Each example is at `--cp 250 --capacity 20000`, with `--debrief 50` where it has
    full", and nothing else. Two stray quotes in a column that isn't read do the same. With the note
    `"hill` at second 59 and `top"` at second 240, the rows between are one CSV cell, so three minutes
    at 450 W count as rest and it prints "No dips". A single stray quote is rejected.
+
+## 2027-01-07, at 4ad076b, where the review above didn't look
+**No bug found.** The four questions above are still open, and these add three.
+
+### What was tried
+- 1,200 generated rides, a third of them with a critical power and a capacity drawn from a millionth
+  to 9 trillion. None panicked. Without `--start`, each report, debrief and picture was byte for
+  byte that of the build from before `--start` (52266e6).
+- The same rides with `--start`. `--debrief` changed neither the report nor the picture, and nor did
+  writing the ride with dates in mixed time zones, across a leap day. Each picture was well-formed
+  XML, and its badges, captions and time labels agreed with the report and the cells.
+- 1,500 files with one bad row among blank rows, notes of several lines, and notes that look like
+  rows. Each was rejected with the right line.
+- Options in other orders, repeated or missing their value, and 27 ways to write `--start`. Odd file
+  names, and a picture that's a folder, a pipe, a dangling link or a loop of links. Closed standard
+  streams, a save that hits a file size limit, and a ride that's replaced while it's read.
+- Input meant to be slow: a million columns, ten million blank rows, numbers of ten million digits,
+  and 21 days of ever deeper dips or a start that's barely enough. None took over 2 s.
+- The ramp at every joule from full to empty, which has no jump, and five hours in a browser. The
+  picture of 21 days is 115 MB, and took a browser 41 s to open.
+
+### For the owner to decide
+Each example is at `--cp 250 --capacity 20000`.
+
+5. **Should a short clip need 10 gaps to count as sparse?** You settled on 10 before `--start` made
+   cut-out climbs a normal input. With `--start 8000`, 600 W from second 0 to second 45 is empty at
+   0:00:22. Saved every fifth second, it has only 9 gaps, so it prints a lowest of 7,650 J (38%) and
+   no warning, though 36 of its 46 seconds have no power. The rule also ignores how long gaps are:
+   an hour with nine dropouts of three minutes each gets no warning.
+6. **Should `-o` replace a file that isn't a picture?** Only the ride that's being read is protected.
+   In a folder with mon.csv and tue.csv, leaving out the picture's name in `-o *.csv` reads tue.csv,
+   replaces mon.csv with the SVG, and exits with 0. So does `cat ride.csv | tmp/main /dev/stdin -o
+   ride.csv` to ride.csv, since the program can't see where a pipe comes from. Neither is counted as
+   a bug, because the command line names that file as the output.
+7. **Should an impossible power get a warning?** Take ten minutes at 200 W, with one reading of
+   65535, which some recorders write for "no value". It prints a dip to 0 J, and `--debrief 50` adds
+   a capacity that fits of 65,285 J, with no warning. The spec only rejects a negative power.
