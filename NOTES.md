@@ -1,17 +1,10 @@
 # Notes
 
 ## Open questions
-- **Should a `--start` above the capacity be refused?** The ticket doesn't say, and rule 1 forbids
-  that balance. It's a bad command line, since lowering it silently would hide a typing mistake.
 - **Is a part-spent start a dip, even if the ride opens with easy riding?** The ticket doesn't say.
   It counts as one, from 0:00:00, as if the rider had just fallen from full. Otherwise a ride could
   have its lowest balance, or its time empty, in no dip, against rules 6 and 14. So a climb that
   comes before a fifth has been won back is part of that dip, and doesn't get a later start.
-- **Does the capacity that fits keep `--start` at the same joules?** It does, so that rule 12 holds
-  when only `--capacity` is changed. It's then never below the start, and it's `none` if the start
-  is too low for any capacity. A start that's barely enough can take a capacity far beyond any
-  rider's, and then rounding can leave it above the smallest, as on an absurd ride. A start that
-  equals the capacity stays put too, where a ride without one starts full.
 
 ## Rules that must always hold
 1. The balance is never above the capacity and never below zero, at any second.
@@ -54,6 +47,7 @@ The owner has settled these, which SPEC.md leaves open:
   are empty, and it may open or close the ride. A written 0 is a power. The warning is printed once
   on standard error, after any of long gaps, and changes nothing else. A rejected ride gets none.
   A ride whose power cells are all empty is sparse too, but a meter that dies partway is one gap.
+  The rule is the same for a short clip, and however long the gaps are.
 - **Badges** stay above their own seconds, even if they overlap. The deeper one is on top.
 - **The debrief** lists the dips whose lowest balance is strictly below PERCENT of the capacity. A
   row has the seconds from its dip's start until the next row's, or through the ride's last. Its
@@ -62,12 +56,14 @@ The owner has settled these, which SPEC.md leaves open:
   it couldn't cover. The sum is rounded up to a joule.
 - **The capacity that fits** is the smallest whole number of joules that leaves no work on empty at
   the same critical power, or `none` if no capacity that the program accepts would.
+  It keeps `--start` at the same joules, even one that equals the capacity, so it's never below it.
   On an absurd ride, rounding in recovery may leave it slightly above the smallest. The ride
   `0,10000000250` then `200001,1045352832`, at 250 W, prints 11,000,001,191 J. A joule less doesn't
-  fit, but two joules less does.
+  fit, but two joules less does. The same allowance covers rides with `--start`, and `none`.
 - **`--start`** is the balance just before the first second. It's written as `--capacity` is, but
-  may be 0. Percentages and colors are still shares of the capacity. It's the `from` of a row that
-  starts at 0:00:00, and the line under the picture's title gives it, rounded down.
+  may be 0, and one that's above the capacity is a bad command line. Percentages and colors are
+  still shares of the capacity. It's the `from` of a row that starts at 0:00:00, and the line under
+  the picture's title gives it, rounded down.
 
 And the rest:
 - Without `--start`, a ride starts with a full reserve.
