@@ -288,6 +288,18 @@ test "won't save the picture over the ride" with scenarios {
   })
 }
 
+test "forgetting the picture's name before *.csv doesn't destroy a ride" with scenarios {
+  (monday, tuesday) = (ride_of([(10, 350)]), ride_of([(10, 450)]))
+  scenarios.run(main, autostart: false, files: [("mon.csv", monday), ("tue.csv", tuesday)], () => {
+    run = run_command("--cp 250 --capacity 20000 -o mon.csv tue.csv")
+    expect run.exit_code == 2 and run.stdout == "" and run.stderr.contains("--out")
+    expect read_file("mon.csv") == monday and read_file("tue.csv") == tuesday
+
+    stdout = "Deepest dips:\n1. starts at 0:00:00, lowest 19,000 J (95%) at 0:00:09\n"
+    expect run_command("mon.csv --cp 250 --capacity 20000 -o MON.SVG") == CommandResult { stdout }
+  })
+}
+
 test "says so when the picture can't be saved" with scenarios {
   with_ride("0,300\n", () => {
     run = run_command("ride.csv --cp 250 --capacity 20000 -o nowhere/strip.svg")
