@@ -46,6 +46,14 @@ claim before io.save_with(path, _, _) {
   }
 }
 
+// Nor is it saved over any other ride, or anything else that isn't named as a picture.
+claim before io.save_with(_, _, _) {
+  any cli.read<Options>(_, _, _, _, _) returned options {
+    name = options.out.text()
+    name == "/dev/null" or name.lower_ascii().ends_with(".svg")
+  }
+}
+
 spec fn rider_in(options: Options) -> Rider {
   Rider { critical_power: options.critical_power, capacity: options.capacity, start: options.start }
 }
@@ -130,6 +138,9 @@ fn main() -> u8 {
     io.read returned _
       and (io.is_same_file failed _ or io.save_with failed _ or io.with_stdout failed _)
   }
+
+  // A refused run changes no file.
+  claim if result == 1 or result == 2 { io.save_with never called }
 
   options = cli.read<Options>("wprime") catch e { return cli.report(e) }
   contents = io.read(options.ride.path()) catch e {

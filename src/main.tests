@@ -300,6 +300,39 @@ test "forgetting the picture's name before *.csv doesn't destroy a ride" with sc
   })
 }
 
+test "a file is replaced just if its name ends in .svg, in any mix of capitals" with scenarios {
+  stem = each("notes", "mon.csv", "old.svg", "rides.svg/mon", "dev/null")
+  (ending, is_picture) = each(
+    (".svg", true),
+    (".SVG", true),
+    (".sVg", true),
+    (".csv", false),
+    (".svgz", false),
+    (".svg.bak", false),
+    ("_svg", false),
+    (".\u{17f}vg", false),  // A long s, whose capital is S.
+  )
+  name = stem + ending
+  scenarios.run(main, autostart: false, files: [("ride.csv", "0,300\n"), (name, "old")], () => {
+    run = run_command("ride.csv --cp 250 --capacity 20000 -o {name}")
+    if is_picture {
+      expect run.exit_code == 0 and (read_file(name) else "").starts_with("<svg")
+    } else {
+      expect run.exit_code == 2 and run.stdout == "" and run.stderr.contains("--out")
+      expect read_file(name) == "old"
+    }
+  })
+}
+
+test "any other name is refused before the ride is read, unless it's /dev/null" with scenarios {
+  name = each("strip", "svg", "strip.svg/", "/dev/stdout", "/DEV/NULL", "/dev//null", "dev/null")
+  with_ride("0,-1\n", () => {
+    run = run_command("ride.csv --cp 250 --capacity 20000 -o {name}")
+    expect run.exit_code == 2 and run.stdout == "" and run.stderr.contains("--out")
+    expect run_command("ride.csv --cp 250 --capacity 20000 -o /dev/null").exit_code == 1
+  })
+}
+
 test "says so when the picture can't be saved" with scenarios {
   with_ride("0,300\n", () => {
     run = run_command("ride.csv --cp 250 --capacity 20000 -o nowhere/strip.svg")
