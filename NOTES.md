@@ -16,7 +16,8 @@
    its line number. No reading is ever dropped from a ride that's accepted.
 5. Two cells with the same balance get the same color.
 6. The dips that are printed are the deepest, and the ride's lowest balance is never missed.
-7. The picture never replaces the ride file, and a run that's refused leaves an old picture alone.
+7. The picture never replaces the ride file, and is only saved under a name that ends in `.svg`, in
+   any mix of capitals, or is exactly `/dev/null`. A run that's refused changes no file.
 8. A reading that's more than 21 days (1,814,400 seconds) after the first is rejected with its line
    number.
 9. A sparse recording always gets its warning, and a ride with a power for every second never does.

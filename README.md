@@ -34,6 +34,10 @@ It exits with 1 for a bad ride, 2 for a bad command line or a file that it can't
 can't save the picture or print the dips. NOTES.md gives the recovery formula, and says what counts
 as one dip.
 
+The picture's name must end in `.svg`, in any mix of capitals, or be exactly `/dev/null`. Any other
+name is a bad command line. Only the name is checked, so a link is still followed, and the file that
+it leads to is replaced, unless that's the ride that's being read.
+
 The picture is written to a hidden file beside it, which is then renamed. If you stop a run partway,
 that file stays until the next time that you save a picture of the same name.
 
@@ -129,8 +133,9 @@ answers as text or SVG, are only tested.
 - **The command** uses the ride, rider and start on its command line for the picture, the report and
   the debrief. It only succeeds once the picture is saved and the report is printed. Standard output
   has just the report, and then the debrief if one was asked for. It saves no file but the picture,
-  and only after it has accepted the ride and found that the two are different files. It only exits
-  with 1, 2 or 3 for the reasons under "Running it". A signal or a closed pipe can end it too.
+  and only after it has accepted the ride and found that the two are different files. The picture's
+  name ends in `.svg` or is `/dev/null`, and a run that exits with 1 or 2 changes no file. It only
+  exits with 1, 2 or 3 for the reasons under "Running it". A signal or a closed pipe can end it too.
 
 ## What's checked at run time
 The prover can't follow the exponential. So on every call the program checks that exp(-r) is from 0
@@ -151,4 +156,5 @@ across the whole range of rates.
   read the SVG back, and check that its badges and captions agree with the printed report, and that
   each time label stands at the time that it names.
 - That the drawn picture reaches the file, for up to 21 days, and is saved whole or not at all.
+- That every name that ends in `.svg` is accepted, and so is `/dev/null`.
 - That another path or a link to the ride file is seen to be the same file.

@@ -18,9 +18,11 @@ data Options {
   critical_power: CriticalPower,  // the rider's critical power, in watts
   capacity: Capacity,             // the rider's reserve capacity (W′), in joules
   start: Joules?,                 // the balance just before the first second, if it isn't full
-  out: cli.File,                  // where to save the strip, as SVG
+  out: cli.File,                  // where to save the strip, under a name that ends in .svg
   debrief: Percent?,              // also go through each dip below this percentage of the capacity
-} where (start else capacity) <= capacity, "--start can't be above --capacity"
+}
+  where (start else capacity) <= capacity, "--start can't be above --capacity",
+    is_picture_name(out.text()), "--out must end in .svg, or be /dev/null"
 
 Options is cli.Cli {
   ride as "RIDE",
@@ -29,6 +31,11 @@ Options is cli.Cli {
   start as "--start JOULES",
   out as "-o --out FILE",
   debrief as "--debrief PERCENT"
+}
+
+// If the picture's name is left out, as in `-o *.csv`, the shell puts a ride's in its place.
+fn is_picture_name(name: Str) -> Bool {
+  name.lower_ascii().ends_with(".svg") or name == "/dev/null"
 }
 
 const seconds_per_day = 24 * 60 * 60

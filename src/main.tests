@@ -281,10 +281,14 @@ test "the picture's time labels stand at the times that they name" with scenario
 }
 
 test "won't save the picture over the ride" with scenarios {
-  with_ride("0,300\n", () => {
-    run = run_command("ride.csv --cp 250 --capacity 20000 -o ./ride.csv")
-    expect run.exit_code == 2 and run.stderr.contains("--out would replace the ride file")
-    expect read_file("ride.csv") == "0,300\n"
+  (ride, message) = each(
+    ("ride.svg", "--out would replace the ride file"),
+    ("ride.csv", "--out must end in .svg, or be /dev/null"),
+  )
+  scenarios.run(main, autostart: false, files: [(ride, "0,300\n")], () => {
+    run = run_command("{ride} --cp 250 --capacity 20000 -o ./{ride}")
+    expect run.exit_code == 2 and run.stderr.contains(message)
+    expect read_file(ride) == "0,300\n"
   })
 }
 

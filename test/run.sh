@@ -24,3 +24,16 @@ for link in soft.svg hard.svg; do
   grep -q 'would replace the ride file' err
   cmp before.csv ride.csv
 done
+
+# A ride that comes through a pipe can't be recognized, so only its name protects it.
+code=0
+cat ride.csv | "$PROGRAM" /dev/stdin --cp 250 --capacity 20000 -o ride.csv 2> err || code=$?
+test "$code" = 2
+grep -q -e '--out' err
+cmp before.csv ride.csv
+
+# Only the name is checked, so a link is followed.
+echo old > target.txt
+ln -s target.txt link.svg
+"$PROGRAM" ride.csv --cp 250 --capacity 20000 -o link.svg > out
+cmp strip.svg target.txt
