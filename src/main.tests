@@ -664,6 +664,69 @@ test "a ride that opens with a rest refills from the starting balance" with scen
   expect_printed(ride, "--start 12000 --debrief 40", stdout)
 }
 
+test "easy riding before a cut-out climb isn't part of its effort" with scenarios {
+  stdout = """
+    Deepest dips:
+    1. starts at 0:00:45, lowest 0 J (0%) at 0:01:37
+    Dips below 50%:
+    {header}
+    1\t0:00:45\t0:01:00\t450\t52%\t0%\t0:00:08\t0:00:00\t-\t-\t-
+    Time empty: 0:00:08
+    Work on empty: 1,583 J
+    Capacity that fits: 90,150 J
+
+    """
+  expect_printed(ride_of([(45, 150), (60, 450)]), "--start 8000 --debrief 50", stdout)
+}
+
+test "easy riding before a deeper climb has no rank, badge or row" with scenarios {
+  usual = "Deepest dips:\n1. starts at 0:00:50, lowest 0 J (0%) at 0:01:43\n"
+  stdout = usual + """
+    Dips below 50%:
+    {header}
+    1\t0:00:50\t0:01:00\t450\t53%\t0%\t0:00:07\t0:00:00\t-\t-\t-
+    Time empty: 0:00:07
+    Work on empty: 1,346 J
+    Capacity that fits: 50,167 J
+
+    """
+  with_ride(ride_of([(50, 150), (60, 450)]), () => {
+    expect run_command("{command} --start 8000 --debrief 50") == CommandResult { stdout }
+    readback.expect_marks_match(read_file("strip.svg") else panic("no picture"), usual)
+  })
+}
+
+test "an easy opening is still a dip if it has the ride's lowest balance" with scenarios {
+  stdout = """
+    Deepest dips:
+    1. starts at 0:00:00, lowest 8,059 J (40%) at 0:00:00
+    2. starts at 0:03:00, lowest 9,121 J (45%) at 0:03:29
+    Dips below 60%:
+    {header}
+    1\t0:00:00\t0:00:01\t150\t40%\t40%\t0:00:00\t0:02:59\t150\t75%\t0:02:19
+    2\t0:03:00\t0:00:30\t450\t75%\t45%\t0:00:00\t0:00:00\t-\t-\t-
+    Time empty: 0:00:00
+    Work on empty: 0 J
+
+    """
+  expect_printed(ride_of([(180, 150), (30, 450)]), "--start 8000 --debrief 60", stdout)
+}
+
+test "a pause that doesn't get back to the start leaves the effort at 0:00:00" with scenarios {
+  stdout = """
+    Deepest dips:
+    1. starts at 0:00:00, lowest 2,682 J (13%) at 0:00:49
+    Dips below 50%:
+    {header}
+    1\t0:00:00\t0:00:50\t350\t40%\t13%\t0:00:00\t0:00:20\t100\t25%\t-
+    Time empty: 0:00:00
+    Work on empty: 0 J
+
+    """
+  ride = ride_of([(20, 350), (10, 150), (20, 450), (20, 100)])
+  expect_printed(ride, "--start 8000 --debrief 50", stdout)
+}
+
 test "the capacity that fits is for a run with the same start" with scenarios {
   with_ride(ride_of([(120, 150), (70, 450)]), () => {
     expect debrief_with("20000 --start 8000").ends_with("Capacity that fits: 22,531 J\n")
