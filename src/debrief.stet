@@ -45,6 +45,13 @@ pub fn analyze(powers: [Watts], rider: Rider, percent: Percent) -> Debrief {
     if row.dip.start == 0 { row.effort.from == (rider.start else rider.capacity) }
   }
 
+  // Easy riding never opens an effort, except to show that the first second was the ride's lowest.
+  claim every row in result.rows {
+    powers[row.dip.start] > rider.critical_power
+      or (row.dip.lowest_at == 0
+        and every balance in rider.balances(powers) { row.dip.lowest <= balance })
+  }
+
   claim result.empty_seconds == rider.balances(powers).count(balance => balance == 0)
   claim result.rows.sum(row => row.empty_seconds) == result.empty_seconds
 

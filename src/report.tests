@@ -1,5 +1,6 @@
 // Compares the printed debrief with a slow model that's written from the owner's words. The model
-// is given the balances and each dip's start, and works out everything else a second at a time.
+// is given the balances and their falls from full, and works out everything else a second at a
+// time.
 import ./reserve { Rider }
 import ./units { Amount, Watts }
 
@@ -56,11 +57,26 @@ fn model_row(rank: Int, start: Size, seconds: [Second], capacity: Int) -> Text {
     + "\t{elapsed(rest.size)}\t{watts}\t{to}\t{half}"
 }
 
+// Only the dip that opens the ride can differ from its fall.
+fn model_dip(fall: Dip, seconds: [Second]) -> Dip? {
+  if fall.start > 0 { return fall }
+
+  opens_easy = seconds[0].power <= critical_watts * million
+  goes_lower = seconds.any(second => second.after < seconds[0].after)
+  if fall.lowest_at == 0 and opens_easy and goes_lower { return none }
+
+  highest = seconds[..=fall.lowest_at].map(second => second.before).max()
+  var start = fall.lowest_at
+  while seconds[start].before != highest { start -= 1 }
+  Dip { ..fall, start }
+}
+
 fn model_rows(powers: [Watts], capacity: Int, starting: Int?, percent: Int) -> List<Text> {
   rider = rider_with(capacity, starting)
-  all = dips.below(rider.balances(powers), rider.capacity, 100).map(ranked => ranked.dip)
-  listed = all.filter(dip => 100 * dip.lowest.units < percent * capacity)
   seconds = seconds_of(powers, capacity, starting)
+  falls = dips.below(rider.balances(powers), rider.capacity, 100)
+  all = falls.filter_map(ranked => model_dip(ranked.dip, seconds))
+  listed = all.filter(dip => 100 * dip.lowest.units < percent * capacity)
   List.filled_by(listed.size, index => {
     dip = listed[index]
     rank = 1 + all.count(other => (other.lowest, other.start) < (dip.lowest, dip.start))
