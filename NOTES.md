@@ -1,10 +1,7 @@
 # Notes
 
 ## Open questions
-- **Is a part-spent start a dip, even if the ride opens with easy riding?** The ticket doesn't say.
-  It counts as one, from 0:00:00, as if the rider had just fallen from full. Otherwise a ride could
-  have its lowest balance, or its time empty, in no dip, against rules 6 and 14. So a climb that
-  comes before a fifth has been won back is part of that dip, and doesn't get a later start.
+None.
 
 ## Rules that must always hold
 1. The balance is never above the capacity and never below zero, at any second.
@@ -39,6 +36,10 @@ The owner has settled these, which SPEC.md leaves open:
   later fall is a new dip once it accounts for a fifth of what's then missing. Any fall from a full
   reserve is a dip. So a set of intervals with short rests is one dip, and a small surge, an hour at
   exactly critical power and then a sprint is one dip that starts at the surge.
+- **The dip that opens a ride** is found as if the reserve had been full just before. It then starts
+  in the second after the last time that the balance was at its highest before the dip's lowest,
+  where `--start` is the balance just before 0:00:00. It's no dip at all if its lowest is in the
+  ride's first second, that second is at or below critical power, and some later second ends lower.
 - **Dips rank** by their lowest balance, and ties go to the earlier, even at zero.
 - **The file** is CSV with commas, and a date and time needs its Z or offset. Semicolons, and times
   such as `2027-01-07 09:30:00`, are rejected.
@@ -72,7 +73,9 @@ And the rest:
   a dip's lowest or part of the time empty, and a first second that refills it completely is no dip.
 - At exactly critical power the balance holds. Effort on an empty reserve leaves no debt.
 - A dip starts at the first second of its fall from the highest balance since the dip before.
-  The first starts at the first second that doesn't end with a full reserve.
+  Unless it opens the ride, the first starts at the first second that doesn't end full.
+- A dip's lowest is at its first second at the bottom. So a ride whose first second ends empty opens
+  with a dip from 0:00:00, even if easy riding comes before the climb.
 - A ride may have fewer than three dips.
 - The picture marks each printed dip with its printed rank, and gives it a caption on a line of its
   own. Each time label stands at the time that it names.

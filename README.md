@@ -52,8 +52,11 @@ the capacity. With `--start 8000`, the ride above prints:
     3. starts at 0:10:00, lowest 1,872 J (9%) at 0:12:59
 
 Percentages and colors are still shares of the capacity. The start has no cell, but the line under
-the picture's title gives it. A rider who starts part-spent is already in a dip, so the first one
-starts at 0:00:00 even if the ride opens with a rest, unless its first second fills the reserve.
+the picture's title gives it.
+
+Easy riding before the first effort isn't part of it: the dip that opens the ride starts just after
+the balance was last at its highest before that dip's lowest, counting `--start`. An easy opening is
+only a dip of its own if its first second leaves the rider part-spent, and no later one ends lower.
 
 ## Debriefing a session
 Add `--debrief PERCENT`, with a whole number from 1 to 100, to list every dip that went below that
@@ -122,7 +125,8 @@ answers as text or SVG, are only tested.
 - **The debrief** has one row for each dip below PERCENT, in time order, and no other. A row's rank
   is the dip's place among all dips, so it agrees with the report. Each row ends just where the next
   starts. The `empty` column adds up to the time empty, which counts every second that ends at zero.
-  If a row starts at 0:00:00, its `from` is the starting balance.
+  If a row starts at 0:00:00, its `from` is the starting balance. An effort's first second is above
+  critical power, unless it's the ride's first and no second ends lower.
 - **Work on empty** is the exact sum, rounded up to a joule.
 - **The capacity that fits** is given just when there's work on empty. Run the ride again with it and
   the same `--start`, and there's no work on empty. With a joule less there is some, or the command

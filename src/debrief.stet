@@ -30,7 +30,7 @@ pub data Rest { seconds: Size, mean_watts: Int, to: Joules, half_seconds: Size? 
 spec fn Row.end(self) -> Int { @dip.start + @effort.seconds + (@rest?.seconds else 0) }
 
 pub fn analyze(powers: [Watts], rider: Rider, percent: Percent) -> Debrief {
-  spec below = dips.below(rider.balances(powers), rider.capacity, percent)
+  spec below = dips.below(rider.balances(powers), rider, percent)
   claim result.percent == percent and result.rows.size == below.size
   claim every index, row in result.rows {
     row.rank == below[index].rank and row.dip == below[index].dip
@@ -64,7 +64,7 @@ pub fn analyze(powers: [Watts], rider: Rider, percent: Percent) -> Debrief {
   }
 
   balances = rider.balances(powers)
-  listed = dips.below(balances, rider.capacity, percent)
+  listed = dips.below(balances, rider, percent)
   var rows = List<Row>()
   for index, ranked in listed {
     invariant rows.size == index

@@ -25,10 +25,10 @@ test "the time on an empty start has its row" {
   expect row.dip == Dip { start: 0, lowest_at: 0, lowest: 0 } and row.empty_seconds == 2
 }
 
-test "a part-spent start is one dip with the next effort, unless a fifth is won back first" {
+test "an effort after a part-spent start has the only row, whether or not a fifth is won back first" {
   spent = Rider { ..rider, start: 500 }
-  expect analyze([200, 650], spent, 100).rows.map(row => row.dip.start) == [0]
-  expect analyze([200, 0, 650], spent, 100).rows.map(row => row.dip.start) == [0, 2]
+  expect analyze([200, 650], spent, 100).rows.map(row => row.dip.start) == [1]
+  expect analyze([200, 0, 650], spent, 100).rows.map(row => row.dip.start) == [2]
 }
 
 test "exactly half of what was missing counts as half, and a millionth less doesn't" {

@@ -1,8 +1,10 @@
 import ./units { Amount }
 
+const rider = Rider { critical_power: 250, capacity: 100 }
+
 // Each dip as (start, lowest_at, lowest), for a reserve of 100 J.
-fn dips_in(balances: [Joules]) -> List<(Int, Int, Joules)> {
-  deepest(balances.map(balance => min(balance, 100)), 100)
+fn dips_in(balances: [Joules], start: Joules? = none) -> List<(Int, Int, Joules)> {
+  deepest(balances.map(balance => min(balance, 100)), Rider { ..rider, start })
     .map(dip => (dip.start, dip.lowest_at, dip.lowest))
 }
 
@@ -29,9 +31,30 @@ test "only the three deepest are kept, and ties go to the earlier" {
   expect dips_in([70, 100, 0, 0, 100, 30, 100, 0, 100, 30]) == [(2, 2, 0), (7, 7, 0), (5, 5, 30)]
 }
 
+test "the opening dip starts after the last of its highest balances, counting the start" {
+  expect dips_in([42, 45, 45, 30], start: 40) == [(3, 3, 30)]
+  expect dips_in([35, 45, 41, 44, 30], start: 40) == [(2, 4, 30)]
+  expect dips_in([35, 40, 30], start: 40) == [(2, 2, 30)]
+  expect dips_in([35, 39.999999, 30], start: 40) == [(0, 2, 30)]
+}
+
+test "a higher balance after the opening dip's first second at the bottom doesn't move it" {
+  expect dips_in([0, 15, 0], start: each(0, 5)) == [(0, 0, 0)]
+}
+
+test "an easy opening is no dip just if a later second ends lower" {
+  expect dips_in([each(40, 41), 60, 39.999999], start: 40) == [(2, 2, 39.999999)]
+  expect dips_in([41, 60, 41], start: 40) == [(0, 0, 41), (2, 2, 41)]
+  expect dips_in([39.999999, 60, 30], start: 40) == [(2, 2, 30), (0, 0, 39.999999)]
+}
+
+test "an easy opening that's no dip leaves its place to the next deepest" {
+  expect dips_in([41, 100, 70, 100, 30, 100, 80], start: 40) == [(4, 4, 30), (2, 2, 70), (6, 6, 80)]
+}
+
 // Each dip below the percentage as (rank, start), for a reserve of 100 J.
 fn ranks_below(balances: [Joules], percent: Percent) -> List<(Int, Int)> {
-  below(balances.map(balance => min(balance, 100)), 100, percent)
+  below(balances.map(balance => min(balance, 100)), rider, percent)
     .map(ranked => (ranked.rank, ranked.dip.start))
 }
 
@@ -47,7 +70,8 @@ test "a dip to exactly the percentage isn't below it" {
   expect ranks_below([100, 99.999999], 100) == [(1, 1)]
 
   // Half of this capacity falls between two millionths.
-  expect below([0.000001], 0.000003, 50).size == 1 and below([0.000002], 0.000003, 50).size == 0
+  tiny = Rider { ..rider, capacity: 0.000003 }
+  expect below([0.000001], tiny, 50).size == 1 and below([0.000002], tiny, 50).size == 0
 }
 
 type Level = Int where 0 <= it <= 100

@@ -83,7 +83,7 @@ fn main() -> u8 {
         balances = rider.balances(ride.power_by_second())
         drawn_rider == rider
           and colors == ramp.cells(balances, rider.capacity)
-          and marked == dips.deepest(balances, rider.capacity)
+          and marked == dips.deepest(balances, rider)
       }
     }
   }
@@ -176,7 +176,7 @@ fn main() -> u8 {
 
   balances = rider.balances(ride.power_by_second())
   cells = ramp.cells(balances, rider.capacity)
-  deepest = dips.deepest(balances, rider.capacity)
+  deepest = dips.deepest(balances, rider)
 
   io.save_with(options.out.path(), add => picture.draw(cells, deepest, rider, add)) catch e {
     return report_unsaved_picture(e)

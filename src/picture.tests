@@ -81,7 +81,7 @@ test "the marks and captions agree with the report" (efforts: Efforts, last: Sec
   }
 
   rider = Rider { critical_power: 250, capacity: 20_000 }
-  deepest = dips.deepest(rider.balances(powers), rider.capacity)
+  deepest = dips.deepest(rider.balances(powers), rider)
   svg = svg_of(numbered(powers.size), deepest)
   readback.expect_marks_match(svg, report.dips_text(deepest, rider.capacity))
 }

@@ -72,9 +72,9 @@ fn model_dip(fall: Dip, seconds: [Second]) -> Dip? {
 }
 
 fn model_rows(powers: [Watts], capacity: Int, starting: Int?, percent: Int) -> List<Text> {
-  rider = rider_with(capacity, starting)
+  balances = rider_with(capacity, starting).balances(powers)
   seconds = seconds_of(powers, capacity, starting)
-  falls = dips.below(rider.balances(powers), rider.capacity, 100)
+  falls = dips.below(balances, rider_with(capacity, none), 100)
   all = falls.filter_map(ranked => model_dip(ranked.dip, seconds))
   listed = all.filter(dip => 100 * dip.lowest.units < percent * capacity)
   List.filled_by(listed.size, index => {

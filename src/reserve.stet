@@ -27,6 +27,12 @@ pub fn Rider.balances(self, powers: [Watts]) -> List<Joules> {
     result[second] == @after_second(before, powers[second])
   }
 
+  // The balance falls just in the seconds above critical power, for as long as there's any left.
+  claim every second in 0..powers.size {
+    before = if second == 0 { @start else @capacity } else { result[second - 1] }
+    (result[second] < before) == (powers[second] > @critical_power and before > 0)
+  }
+
   var balances = List<Joules>(), balance = @starting_balance()
   for power in powers {
     balance = @after_second(balance, power)
