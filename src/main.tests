@@ -52,6 +52,20 @@ test "rejects a bad ride, and names the line" with scenarios {
   })
 }
 
+test "two stray quotes don't hide the effort between them" with scenarios {
+  var ride = "time,power,note\n"
+  for second in 0..300 {
+    note = if second == 59 { `"hill` } else if second == 240 { `top"` } else { "" }
+    ride.add("{second},{if 60 <= second < 240 { 450 } else { 200 }},{note}\n")
+  }
+
+  stderr = "wprime: line 61: a quoted cell runs past the end of its line\n"
+  with_ride(ride, () => {
+    expect run_command(command) == CommandResult { exit_code: 1, stderr }
+    expect read_file("strip.svg") == "old"
+  })
+}
+
 test "a reading after 21 days is rejected, and doesn't use up the memory" with scenarios {
   ride = each(
     "100,300\n101,300\n1814501,300\n",
