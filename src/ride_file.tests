@@ -133,6 +133,29 @@ test "a rejection's line is the one that an editor shows" (fillers: List<Filler>
   }
 }
 
+type Note = empty | plain | quoted | opens_quote | closes_quote | lone_quote
+
+table note_text(note: Note) -> Str {
+  :empty        => ""
+  :plain        => "flat"
+  :quoted       => `"a ""hill"", at last"`
+  :opens_quote  => `"hill`
+  :closes_quote => `top"`
+  :lone_quote   => `"`
+}
+
+test "each line is one reading, or the first with a stray quote is rejected" (notes: List<Note>) {
+  lines = List.filled_by(notes.size, second => "{second},{second},{note_text(notes[second])}")
+  text = (["time,power,note"] + lines + ["{notes.size},{notes.size},"]).join(each("\n", "\r\n"))
+  stray = notes.find_where(note => note is :opens_quote | :closes_quote | :lone_quote)
+  if stray is some(index) {
+    expect parse(text) fails :bad_line(line, _) and line == index + 2
+  } else {
+    expect powers(text).map(power => power.to_int(:floor))
+      == List.filled_by(notes.size + 1, second => second)
+  }
+}
+
 test "a damaged file doesn't crash or hang the reader" (position: u16, new_byte: u8?) {
   var input =
     copy "time,power,note\n2027-01-07T09:30:00Z,200.5,\"a\"\n2027-01-07T09:30:02Z,,\n".bytes

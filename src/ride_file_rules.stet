@@ -1,7 +1,8 @@
 // What the claims on `parse` mean by a row, and by a good one. None of this runs.
 part of ride_file
 
-// A row that isn't well-formed CSV has no cells, so it's never good, and it's the last row.
+// A row that isn't well-formed CSV on one line has no cells, so it's never good, and it's the last
+// row. Its line is the one on which it starts.
 data Row { line: Size, cells: List<Text> }
 
 type CsvStep = row(csv.Reader) | end | broken(line: Size)
@@ -9,8 +10,12 @@ type CsvStep = row(csv.Reader) | end | broken(line: Size)
 // A proof can't edit a reader, so this moves a copy of it on by one row.
 fn next_step(reader: csv.Reader) -> CsvStep? {
   var after = copy reader
-  has_row = after.next() catch e { return :broken(e.line) }
+  has_row = after.next() catch _ { return :broken(after.line) }
   if has_row { :row(after) } else { :end }
+}
+
+spec fn is_on_one_line(cells: [Text]) -> Bool {
+  every cell in cells { not cell.has('\n') and not cell.has('\r') }
 }
 
 // The rows that the reader has yet to read, apart from blank ones.
@@ -18,6 +23,7 @@ spec fn rows_left(reader: csv.Reader) -> List<Row> {
   decreases reader.remaining().size
 
   match next_step(reader) {
+    some(:row(after)) if not is_on_one_line(after.row) => [Row { line: after.line, cells: [] }]
     some(:row(after)) if after.row.all(cell => cell.is_blank()) => rows_left(after)
     some(:row(after)) => [Row { line: after.line, cells: after.row }] + rows_left(after)
     some(:broken(line)) => [Row { line, cells: [] }]
