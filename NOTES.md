@@ -1,7 +1,9 @@
 # Notes
 
 ## Open questions
-None.
+- **Is a lone CR in a quoted cell a line break?** The ticket doesn't say. It counts as one, so the row
+  is rejected. A lone CR is already rejected outside quotes, and many editors end a line there, so
+  accepting it could hide what a coach sees as readings.
 
 ## Rules that must always hold
 1. The balance is never above the capacity and never below zero, at any second.
@@ -10,7 +12,7 @@ None.
 3. The strip has exactly one cell for each second from the first timestamp to the last, and a
    second with no reading counts as rest at zero watts.
 4. A reading that isn't later than the one before it, or whose power is negative, is rejected with
-   its line number. No reading is ever dropped from a ride that's accepted.
+   its line number. Every line of an accepted ride, but for a header or a blank one, is one reading.
 5. Two cells with the same balance get the same color.
 6. The dips that are printed are the deepest, and the ride's lowest balance is never missed.
 7. The picture never replaces the ride file, and is only saved under a name that ends in `.svg`, in
@@ -43,6 +45,8 @@ The owner has settled these, which SPEC.md leaves open:
 - **Dips rank** by their lowest balance, and ties go to the earlier, even at zero.
 - **The file** is CSV with commas, and a date and time needs its Z or offset. Semicolons, and times
   such as `2027-01-07 09:30:00`, are rejected.
+- **A row is on one line.** One with a line break in a quoted cell is rejected with the line on which
+  it starts, even if it's the header or otherwise blank.
 - **A ride may last 21 days,** so a reading exactly 1,814,400 seconds after the first is accepted.
 - **A recording is sparse** if it has at least 10 gaps, and at least one for every 20 seconds that
   have a power. Here a gap is an unbroken run of seconds whose rows are missing or whose power cells
@@ -88,6 +92,8 @@ And the rest:
 - An empty power cell is a gap in the recording, so it counts as zero watts.
 - A power below zero is rejected however small it is, but -0 is zero.
 - Blank rows are skipped, but they and the header count toward line numbers.
+- A quote that's still open at a line break is said to run past the end of its line, even if it's
+  never closed. One in a last line that has no line ending is said to be out of place.
 - The first bad line rejects the whole ride, and so does a file with no readings.
 - A timestamp with a fraction of a second is rejected, and so is a mix of seconds and dates.
 - A leap second counts as the second after it, so a file that has both is rejected at the latter.

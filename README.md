@@ -24,6 +24,10 @@ seconds, or dates and times such as `2027-01-07T09:30:00Z`. A header is optional
 columns may be in any order and others are ignored: call them `timestamp`, `time`, `seconds` or
 `secs`, and `power` or `watts`. A ride may last up to 21 days.
 
+Each row must be on one line. CSV allows a line break in a quoted cell, but here such a row is
+rejected, even if it's the header or otherwise blank, since two stray quotes would look the same and
+hide the readings between them.
+
 A second with no row or an empty power cell counts as rest. If a ride has at least 10 such gaps, and
 one for every 20 seconds that have a power, a warning on standard error says that the dips may be
 too shallow. So does a ride whose power cells are all empty. A meter that dies partway through is
@@ -108,9 +112,10 @@ answers as text or SVG, are only tested.
   the curve between those bounds is the exponential is only tested.
 - **The ride file.** Every row but a header or a blank one becomes one reading, in order. A file
   with a bad row is rejected with the line of the first one, and any other file that has a reading
-  is accepted. A row is bad if it can't be read or its power is negative. It's also bad if its
-  timestamp isn't later than the one before, mixes seconds with dates, or is more than 21 days after
-  the first. Splitting the file into rows, and numbering its lines, are only tested.
+  is accepted. A row is bad if it can't be read, has a line break in any cell, or has a negative
+  power. It's also bad if its timestamp isn't later than the one before, mixes seconds with dates, or
+  is more than 21 days after the first. Splitting the file into rows, and numbering its lines, are
+  only tested.
 - **The strip** has one balance, one color and one drawn cell for each second from the first
   timestamp to the last, in order. Each power is used at its own second, and every other second is
   zero watts. Two seconds with the same balance get the same color. Each cell's place is inside the
@@ -150,8 +155,8 @@ across the whole range of rates.
 - That recovery follows the exponential curve, which is compared with its closed form for riders of
   up to 1,000 W and a million joules.
 - Recognizing a header, reading a timestamp, and reading and rounding a power or an option.
-- That lines are counted as an editor counts them, and that a rejection is printed with its line and
-  the right reason.
+- That each line of an accepted ride is one row, that lines are counted as an editor counts them, and
+  that a rejection is printed with its line and the right reason.
 - The words and numbers of the report, the wording of the warnings, and when a long gap gets one.
 - The debrief's effort, rest, watts, to and half columns, its from after 0:00:00, and writing its
   rows and totals as text. These are compared with a slow model on generated rides, with and without

@@ -10,6 +10,7 @@ pub type ReadError = bad_line(line: Int, problem: Problem) | no_readings
 
 pub table Problem | message: LogLine {
   not_csv         | "a quote or a line ending is out of place"
+  past_line_end   | "a quoted cell runs past the end of its line"
   missing_column  | "a header has to name both a timestamp column and a power column"
   repeated_column | "the header names more than one timestamp column or power column"
   not_two_cells   | "expected a timestamp and a power, separated by a comma"
@@ -55,9 +56,16 @@ pub fn parse(text: Str) -> Ride {
 
   var rows = csv.reader(text, ','), parser = Parser {}
   spec var done = 0
-  while (rows.next() catch e { fail ReadError.bad_line(e.line, :not_csv) }) {
+  while (rows.next() catch e {
+    fail ReadError.bad_line(rows.line, csv_problem(e, rows.line, text))
+  }) {
     invariant 0 <= done <= all.size and all[done..] == rows_left(rows)
     invariant parser.has_read(all, done)
+
+    // CSV allows this, but then two stray quotes would hide all of the readings between them.
+    if rows.row.any(cell => has_line_break(cell)) {
+      fail ReadError.bad_line(rows.line, :past_line_end)
+    }
 
     spec is_blank = rows.row.all(cell => cell.is_blank())
     prove if not is_blank {
@@ -70,6 +78,15 @@ pub fn parse(text: Str) -> Ride {
 
   if parser.ride.readings.is_empty() { fail ReadError.no_readings }
   parser.ride
+}
+
+fn has_line_break(cell: Str) -> Bool { cell.has('\n') or cell.has('\r') }
+
+// A quote that's open at the end of the row's first line only troubles the reader further on, or
+// when the text runs out.
+fn csv_problem(error: csv.ParseError, row_line: Size, text: Str) -> Problem {
+  is_open_at_break = error.kind is :unclosed_quote and row_line <= text.count("\n")
+  if is_open_at_break or error.line > row_line { :past_line_end } else { :not_csv }
 }
 
 fn Parser.add_row(edit self, cells: [Text]) {

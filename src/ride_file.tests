@@ -17,9 +17,30 @@ test "reads dates and times, across midnight and a change of offset" {
   expect powers("2026-12-31T23:59:59Z,100\n2027-01-01T01:00:01.000+01:00,200") == [100, 0, 200]
 }
 
-test "a line number counts the header, blank lines and line breaks in a cell" {
+test "a line number counts the header and blank lines" {
   expect parse("time,power\n\n0,200\n0,200") fails :bad_line(4, :not_later)
-  expect parse("time,power,note\n0,200,\"a\nb\"\n1,-5,c") fails :bad_line(4, :negative_power)
+}
+
+test "a line break in a quoted cell is rejected, even in the header or a blank row" {
+  (text, line) = each(
+    ("time,power,note\n0,200,\"a|b\"\n1,-5,c", 2),
+    ("time,power,\"a|b\"\n0,200,c", 1),
+    ("\"time|\",power\n0,200", 1),
+    ("0,200\n\n\"|\",\n1,200", 3),
+    ("\"|\"", 1),
+    ("0,200\n1,\"200|\"", 2),
+  )
+  expect parse(text.replace("|", each("\n", "\r\n", "\r"))) fails :bad_line(line, :past_line_end)
+}
+
+test "such a row is rejected at the line where it starts, whatever follows the break" {
+  rest = each("", "1,200,", "1,200,\n2,200,\"top", "b\",\"c", "b\",c\"", "b\"\r", "b\",extra")
+  expect parse("time,power,note\n\n0,200,\"hill\n{rest}") fails :bad_line(3, :past_line_end)
+}
+
+test "a bad line before such a row comes first" {
+  expect parse("0,-5\n1,\"2\n\"") fails :bad_line(1, :negative_power)
+  expect parse("0,2\"00\n1,\"2\n\"") fails :bad_line(1, :not_csv)
 }
 
 test "a bad first reading isn't mistaken for a header" {
@@ -107,7 +128,7 @@ test "keeps every reading, or names the first bad line" (first: Power, rest: Lis
   expect powers(text).map(power => power.to_int(:floor)) == expected
 }
 
-type Filler = reading | note_on_two_lines | empty_line | spaces | commas
+type Filler = reading | quoted_note | empty_line | spaces | commas
 
 // The proofs take each row's line from the csv library, so this counts the lines for itself.
 test "a rejection's line is the one that an editor shows" (fillers: List<Filler>, is_crlf: Bool) {
@@ -115,7 +136,7 @@ test "a rejection's line is the one that an editor shows" (fillers: List<Filler>
   for index, filler in fillers {
     match filler {
       :reading => lines.push(",200,{index + 1}")
-      :note_on_two_lines => lines.extend([`"a`, `b",200,` + "{index + 1}"])
+      :quoted_note => lines.push(`"a,""b""",200,` + "{index + 1}")
       :empty_line => lines.push("")
       :spaces => lines.push("  ")
       :commas => lines.push(",,")
@@ -125,7 +146,9 @@ test "a rejection's line is the one that an editor shows" (fillers: List<Filler>
   bad_rows: List<(Text, Problem)> = [
     (",200,0", :not_later),
     (",-1,99999", :negative_power),
-    (`"a,200,99999`, :not_csv),
+    (`"a"b,200,99999`, :not_csv),
+    (`"a,200,99999`, :past_line_end),
+    ("\"a\nb\",200,99999", :past_line_end),
   ]
   for (bad_row, problem) in bad_rows {
     text = (lines + [bad_row, ",-1,0", ""]).join(if is_crlf { "\r\n" } else { "\n" })
