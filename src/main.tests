@@ -176,6 +176,23 @@ test "the warning of a sparse recording comes once, after those of long gaps" wi
   })
 }
 
+fn spike_warning(share: Str, first: Str) -> Text {
+  "wprime: warning: power is above 3,000 W in {share} seconds, first at {first}, so check the power meter\n"
+}
+
+test "an impossible reading gets a warning, and is still used as written" with scenarios {
+  stdout = """
+    Deepest dips:
+    1. starts at 0:05:00, lowest 0 J (0%) at 0:05:00
+    2. starts at 0:01:40, lowest 17,250 J (86%) at 0:01:40
+
+    """
+  stderr = spike_warning("1 of 600", "0:05:00")
+  with_ride(ride_of([(100, 200), (1, 3000), (199, 200), (1, 65535), (299, 200)]), () => {
+    expect run_command(command) == CommandResult { stdout, stderr }
+  })
+}
+
 test "a rejected ride gets no warning" with scenarios {
   stderr = "wprime: line 122: the power is negative\n"
   with_ride(steady_ride(400, 5, 595) + "90000,400\n90001,-1\n", () => {
