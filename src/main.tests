@@ -193,9 +193,48 @@ test "an impossible reading gets a warning, and is still used as written" with s
   })
 }
 
+table Meter   | cell: Str     | is_spike: Bool {
+  dropout     | ""            | false
+  easy        | "200"         | false
+  at_limit    | "3000"        | false
+  above_limit | "3000.000001" | true
+  no_value    | "65535"       | true
+}
+
+// Each row is that many seconds after the one before. Eight are too few to be sparse.
+type Step = Int where 1 <= it <= 40
+type Rows = List<(Step, Meter)> where it.size <= 8
+
+test "a ride is warned of just if a power is above 3,000 W" (rows: Rows) with scenarios {
+  var ride = "500,200\n", second: Size = 0, spikes = List<Size>()
+  for (step, meter) in rows {
+    second += step
+    ride.add("{500 + second},{meter.cell}\n")
+    if meter.is_spike { spikes.push(second) }
+  }
+
+  share = "{spikes.size} of {second + 1}"
+  stderr = spikes.first().map(first => spike_warning(share, report.elapsed(first))) else ""
+  with_ride(ride, () => {
+    run = run_command(command)
+    expect run.exit_code == 0 and run.stderr == stderr
+  })
+}
+
+// The picture can't be saved, which keeps this quick.
+test "the warning of impossible powers comes once, after the others" with scenarios {
+  with_ride(steady_ride(4000, 2, 2000) + "90000,250\n", () => {
+    run = run_command("ride.csv --cp 250 --capacity 20000 -o nowhere/strip.svg")
+    expect run.stderr.cut_text("wprime: can't save").0
+      == "wprime: warning: a gap of 1 day starts at 0:33:21, so check the timestamps\n"
+        + sparse_warning("88,999 of 90,001")
+        + spike_warning("1,001 of 90,001", "0:00:00")
+  })
+}
+
 test "a rejected ride gets no warning" with scenarios {
   stderr = "wprime: line 122: the power is negative\n"
-  with_ride(steady_ride(400, 5, 595) + "90000,400\n90001,-1\n", () => {
+  with_ride(steady_ride(each(400, 4000), 5, 595) + "90000,400\n90001,-1\n", () => {
     expect run_command(command) == CommandResult { exit_code: 1, stderr }
   })
 }
