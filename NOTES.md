@@ -29,6 +29,8 @@
 14. No second belongs to two rows, and the empty column adds up to the time empty.
 15. `--start` changes no report or picture of a run that doesn't give it.
 16. On the same ride, a rider who starts with more never has less at any second.
+17. An accepted ride with any power above 3,000 W gets one warning of that, after any others, and no
+    other ride does. The readings are still used as written.
 
 ## Other rules
 The owner has settled these, which SPEC.md leaves open:
@@ -97,6 +99,7 @@ And the rest:
 - The first bad line rejects the whole ride, and so does a file with no readings.
 - A timestamp with a fraction of a second is rejected, and so is a mix of seconds and dates.
 - A leap second counts as the second after it, so a file that has both is rejected at the latter.
-- Critical power and capacity must be above zero. Power is rounded to a millionth of a watt.
+- Critical power and capacity must be above zero. Power is rounded to a millionth of a watt, before
+  it's compared with 3,000 W.
 - To fit their types, watts and joules stop at about 9 trillion, and timestamps at a trillion.
 - The strip wraps every ten minutes, and a cell's color goes by its share of the capacity.

@@ -34,6 +34,9 @@ too shallow. So does a ride whose power cells are all empty. A meter that dies p
 just one gap, so it gets no warning, and the remainder of the ride counts as rest. More than a day
 with no rows gets a warning of its own.
 
+If any power is above 3,000 W, a last warning says in how many of the ride's seconds, and when the
+first was, since the power meter is probably at fault. The readings are still used as written.
+
 It exits with 1 for a bad ride, 2 for a bad command line or a file that it can't read, and 3 if it
 can't save the picture or print the dips. NOTES.md gives the recovery formula, and says what counts
 as one dip.
@@ -127,6 +130,9 @@ answers as text or SVG, are only tested.
   of long gaps. No other ride does, and nor does a rejected one. The warning's counts of seconds are
   exact, and a written 0 counts as a power where an empty cell doesn't. The warning is lost if
   standard error can't be written.
+- **A power above 3,000 W** always gets its warning, once, after the check for a sparse recording. No
+  other ride gets it, and nor does a rejected one. Its two counts and its first second are exact. It
+  too is lost if standard error can't be written.
 - **The debrief** has one row for each dip below PERCENT, in time order, and no other. A row's rank
   is the dip's place among all dips, so it agrees with the report. Each row ends just where the next
   starts. The `empty` column adds up to the time empty, which counts every second that ends at zero.

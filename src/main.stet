@@ -10,6 +10,7 @@ import ./report
 import ./reserve { Capacity, CriticalPower, Rider }
 import ./ride { Ride }
 import ./ride_file { ReadError }
+import ./spikes
 import ./units { Joules }
 
 // Paints a ride's anaerobic reserve (W′) second by second, and prints its three deepest dips.
@@ -116,6 +117,12 @@ fn main() -> u8 {
 
   claim never uses report.sparse_warning except [warn_if_sparse]
 
+  // It's then checked once for impossible powers.
+  claim warn_of_spikes.calls.size <= 1
+  claim after ride_file.parse(_) returned ride { warn_of_spikes(ride) returned _ }
+  claim before warn_of_spikes(ride) { warn_if_sparse(ride) returned _ }
+  claim never uses report.spike_warning except [warn_of_spikes]
+
   // Success means that the picture was saved and the report printed, and 1 means a bad ride.
   claim if result == 0 { io.save_with returned _ and picture.draw.calls.size == 1 }
 
@@ -167,6 +174,7 @@ fn main() -> u8 {
   ride = ride_file.parse(contents.utf8_lossy()) catch e { return report_bad_ride(e) }
   warn_of_long_gaps(ride)
   warn_if_sparse(ride)
+  warn_of_spikes(ride)
 
   rider = Rider {
     critical_power: options.critical_power,
@@ -229,4 +237,20 @@ fn warn_if_sparse(ride: Ride) {
 
   measured = coverage.measure(ride)
   if measured.is_sparse() { io.print_error(report.sparse_warning(measured)) }
+}
+
+// The readings are still used as written, since only the coach can tell what they should have been.
+fn warn_of_spikes(ride: Ride) {
+  require ride.readings.size > 0
+
+  claim io.print_error.calls.size
+    == Int(any reading in ride.readings { (reading.power else 0) > 3000 })
+
+  claim before io.print_error(text) {
+    spikes.find(ride.power_by_second()) is some(found) and text == report.spike_warning(found)
+  }
+
+  if spikes.find(ride.power_by_second()) is some(found) {
+    io.print_error(report.spike_warning(found))
+  }
 }

@@ -327,8 +327,9 @@ test "the picture marks each printed dip with its rank, and has a caption for it
     3. starts at 0:00:00, lowest 15,000 J (75%) at 0:00:00
 
     """
+  stderr = spike_warning("3 of 521", "0:00:00")
   with_ride("0,5250\n200,15250\n500,10250\n520,0\n", () => {
-    expect run_command(command) == CommandResult { stdout }
+    expect run_command(command) == CommandResult { stdout, stderr }
     svg = read_file("strip.svg") else panic("no picture")
     expect readback.markers(svg).map(badge => badge.text) == ["3", "1", "2"]
     expect readback.captions(svg).map(caption => "{caption.text[..2]}") == ["1.", "2.", "3."]
@@ -338,8 +339,9 @@ test "the picture marks each printed dip with its rank, and has a caption for it
 
 test "the picture's time labels stand at the times that they name" with scenarios {
   stdout = "Deepest dips:\n1. starts at 0:11:00, lowest 16,000 J (80%) at 0:11:00\n"
+  stderr = spike_warning("1 of 1,301", "0:11:00")
   with_ride("0,250\n660,4250\n1300,0\n", () => {
-    expect run_command(command) == CommandResult { stdout }
+    expect run_command(command) == CommandResult { stdout, stderr }
     svg = read_file("strip.svg") else panic("no picture")
     expect readback.row_labels(svg).map(label => label.text) == ["0:00:00", "0:10:00", "0:20:00"]
 
@@ -450,10 +452,10 @@ fn intervals(count: Size, effort: (Int, Int), rest: (Int, Int)) -> List<(Int, In
   List.filled_by(2 * count, index => if index % 2 == 0 { effort } else { rest })
 }
 
-fn expect_debrief(ride: Str, capacity: Str, percent: Int, stdout: Str) {
+fn expect_debrief(ride: Str, capacity: Str, percent: Int, stdout: Str, stderr: Str = "") {
   with_ride(ride, () => {
     run = run_command("ride.csv --cp 250 --capacity {capacity} -o strip.svg --debrief {percent}")
-    expect run == CommandResult { stdout }
+    expect run == CommandResult { stdout, stderr }
   })
 }
 
@@ -530,7 +532,8 @@ test "an effort that empties the reserve twice includes the gap between" with sc
     Capacity that fits: 10,318 J
 
     """
-  expect_debrief("100,5450\n101,5250\n102,\n104,850.25\n105,100\n106,100\n", "10000", 1, stdout)
+  ride = "100,5450\n101,5250\n102,\n104,850.25\n105,100\n106,100\n"
+  expect_debrief(ride, "10000", 1, stdout, spike_warning("2 of 7", "0:00:00"))
 }
 
 test "a debrief says so when no dip is below the percentage" with scenarios {

@@ -3,6 +3,7 @@ import ./coverage { Coverage }
 import ./debrief { Debrief, Row }
 import ./dips { Dip }
 import ./reserve { Capacity }
+import ./spikes { Spikes }
 import ./units { Joules }
 
 pub fn dips_text(deepest: [Dip], capacity: Capacity) -> Text {
@@ -61,6 +62,13 @@ fn rest_cells(row: Row, capacity: Capacity) -> Text {
 pub fn sparse_warning(coverage: Coverage) -> Text {
   share = "{coverage.missing_seconds.with_commas()} of {coverage.seconds.with_commas()} seconds"
   "wprime: warning: {share} have no power and count as rest, so the dips may be too shallow"
+}
+
+pub fn spike_warning(found: Spikes) -> Text {
+  limit = "{spikes.max_watts.to_int(:floor).with_commas()} W"
+  share = "{found.count.with_commas()} of {found.ride_seconds.with_commas()} seconds"
+  "wprime: warning: power is above {limit} in {share}, first at {elapsed(found.first)}, "
+    + "so check the power meter"
 }
 
 // Rounds down, so that a rider is never shown more than they had.

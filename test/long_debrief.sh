@@ -35,7 +35,10 @@ END
 
 # The work on empty is 1,814,401 times the excess, less the capacity, which is too much for an Int.
 awk 'BEGIN { for (t = 0; t <= 1814400; t++) print t ",9000000000000" }' > ride.csv
-debrief 20000
+debrief 20000 2> err
+diff - err <<'END'
+wprime: warning: power is above 3,000 W in 1,814,401 of 1,814,401 seconds, first at 0:00:00, so check the power meter
+END
 tail -n 4 out | tr '\t' ' ' > totals
 diff - totals <<'END'
 1 0:00:00 504:00:01 9000000000000 100% 0% 504:00:01 0:00:00 - - -

@@ -10,4 +10,7 @@ awk 'BEGIN {
 
 test "$(sed -n '/id="strip"/,/<\/g>/p' strip.svg | grep -c '<rect')" = 864000
 grep -qxF '1. starts at 194:26:40, lowest 0 J (0%) at 194:26:40' out
-echo 'wprime: warning: a gap of 2 days starts at 96:00:00, so check the timestamps' | diff - err
+diff - err <<'END'
+wprime: warning: a gap of 2 days starts at 96:00:00, so check the timestamps
+wprime: warning: power is above 3,000 W in 1 of 864,000 seconds, first at 194:26:40, so check the power meter
+END
