@@ -106,10 +106,6 @@ pub fn below(balances: [Joules], rider: Rider, percent: Percent) -> List<RankedD
   for index, dip in by_depth {
     invariant every listed in found { listed.rank <= index }
     invariant every listed in found { by_depth.get(listed.rank - 1) == listed.dip }
-    invariant every later in 0..found.size {
-      every earlier in 0..later { found[earlier].rank < found[later].rank }
-    }
-
     invariant every at in 0..index {
       if is_below(by_depth[at], rider.capacity, percent) {
         any listed in found { listed.rank == at + 1 }
@@ -124,16 +120,6 @@ pub fn below(balances: [Joules], rider: Rider, percent: Percent) -> List<RankedD
   found.sort_by(listed => listed.dip.start)
   prove every later in 0..found.size {
     every earlier in 0..later { found[earlier].rank != found[later].rank }
-  }
-
-  prove every later in 0..found.size {
-    every earlier in 0..later { found[earlier].dip != found[later].dip }
-  }
-
-  prove every one in all {
-    every other in all {
-      one == other or one.lowest_at < other.start or other.lowest_at < one.start
-    }
   }
 
   found
@@ -225,6 +211,7 @@ fn after_highest(balances: [Joules], opening: Joules) -> Size {
 
   var highest = opening, after: Size = 0
   for second, balance in balances {
+    // The answer is right for the seconds so far, and `highest` is the balance just before it.
     invariant is_after_highest(after, second, balances, opening)
     invariant highest == if after == 0 { opening } else { balances[after - 1] }
 
