@@ -130,9 +130,9 @@ answers as text or SVG, are only tested.
   of long gaps. No other ride does, and nor does a rejected one. The warning's counts of seconds are
   exact, and a written 0 counts as a power where an empty cell doesn't. The warning is lost if
   standard error can't be written.
-- **A power above 3,000 W** always gets its warning, once, after the check for a sparse recording. No
-  other ride gets it, and nor does a rejected one. Its two counts and its first second are exact. It
-  too is lost if standard error can't be written.
+- **A power above 3,000 W** always gets its warning, once, after any warning of a sparse recording.
+  No other ride gets it, and nor does a rejected one. Its two counts and its first second are exact.
+  It too is lost if standard error can't be written.
 - **The debrief** has one row for each dip below PERCENT, in time order, and no other. A row's rank
   is the dip's place among all dips, so it agrees with the report. Each row ends just where the next
   starts. The `empty` column adds up to the time empty, which counts every second that ends at zero.

@@ -1,4 +1,5 @@
 # Reviews
+The owner has since answered questions 1 to 7 below. NOTES.md has the rules as they stand.
 
 ## 2027-01-07, at 87504bd, after `--start`
 **No bug found.** Question 1 below is the nearest thing to one.
