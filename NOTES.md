@@ -1,10 +1,5 @@
 # Notes
 
-## Open questions
-- **Is a lone CR in a quoted cell a line break?** The ticket doesn't say. It counts as one, so the row
-  is rejected. A lone CR is already rejected outside quotes, and many editors end a line there, so
-  accepting it could hide what a coach sees as readings.
-
 ## Rules that must always hold
 1. The balance is never above the capacity and never below zero, at any second.
 2. Riding above critical power drains the reserve by the excess, and riding below it never does.
@@ -48,7 +43,7 @@ The owner has settled these, which SPEC.md leaves open:
 - **The file** is CSV with commas, and a date and time needs its Z or offset. Semicolons, and times
   such as `2027-01-07 09:30:00`, are rejected.
 - **A row is on one line.** One with a line break in a quoted cell is rejected with the line on which
-  it starts, even if it's the header or otherwise blank.
+  it starts, even if it's the header or otherwise blank. A lone CR counts as a line break.
 - **A ride may last 21 days,** so a reading exactly 1,814,400 seconds after the first is accepted.
 - **A recording is sparse** if it has at least 10 gaps, and at least one for every 20 seconds that
   have a power. Here a gap is an unbroken run of seconds whose rows are missing or whose power cells
