@@ -40,10 +40,34 @@ test "says so when there are no dips" with scenarios {
   })
 }
 
+test "reads a file with quoted notes, CR LF, a blank row and several time zones" with scenarios {
+  ride = [
+    "note, Watts ,hr,Timestamp",
+    `"flat, easy",200,120,2026-12-31T23:59:58Z`,
+    ",650,131,2026-12-31T23:59:59Z",
+    "",
+    `"the ""wall""",850.5,140,2027-01-01T01:00:00+01:00`,
+    ",750,152,2027-01-01T00:00:03Z",
+    ",100,155,2026-12-31T19:00:04-05:00",
+    "",
+  ].join("\r\n")
+  stdout = "Deepest dips:\n1. starts at 0:00:01, lowest 18,524 J (92%) at 0:00:05\n"
+  with_ride(ride, () => { expect run_command(command) == CommandResult { stdout } })
+}
+
 test "rejects a bad ride, and names the line" with scenarios {
   (ride, message) = each(
     ("time,power\n5,200\n5,200\n", "line 3: the timestamp isn't later than the one before it"),
+    (
+      "secs,power\n\n7,200\n8,200\n8,210\n9,-5\n",
+      "line 5: the timestamp isn't later than the one before it",
+    ),
     ("5,200\n6,-1\n", "line 2: the power is negative"),
+    ("0,200\n1,-0\n2,-0.0000001\n", "line 3: the power is negative"),
+    (
+      "time,power,note\n0,300,\n1,300,\"a\rb\"\n2,300,\n",
+      "line 3: a quoted cell runs past the end of its line",
+    ),
     ("", "the ride file has no readings"),
   )
   with_ride(ride, () => {
@@ -652,7 +676,18 @@ test "--start is written as --capacity is" with scenarios {
 }
 
 test "a start that's negative, above the capacity or no number is refused" with scenarios {
-  start = each("-1", "-0.000001", "-0.0000001", "20000.000001", "1e30", "40%", "8,000", "nan", "")
+  start = each(
+    "-1",
+    "-0.000001",
+    "-0.0000001",
+    "20000.000001",
+    "20000.5",
+    "1e30",
+    "40%",
+    "8,000",
+    "nan",
+    "",
+  )
   with_ride(ride_of([(3, 350)]), () => {
     run = run_command("{command} --start {start}")
     expect run.exit_code == 2 and run.stdout == "" and run.stderr.contains("--start")
@@ -806,5 +841,23 @@ test "the capacity that fits is for a run with the same start" with scenarios {
     expect debrief_with("22531 --start 8000").ends_with("Work on empty: 0 J\n")
     expect debrief_with("22530 --start 8000").ends_with("1 J\nCapacity that fits: 22,531 J\n")
     expect debrief_with("20000 --start 1000").ends_with("Capacity that fits: none\n")
+  })
+}
+
+test "a start that's too low for any capacity is debriefed without a picture" with scenarios {
+  stdout = """
+    Deepest dips:
+    1. starts at 0:00:00, lowest 0 J (0%) at 0:00:02
+    Dips below 50%:
+    {header}
+    1\t0:00:00\t0:00:04\t350\t1%\t0%\t0:00:02\t0:00:02\t150\t0%\t-
+    Time empty: 0:00:02
+    Work on empty: 150 J
+    Capacity that fits: none
+
+    """
+  with_ride(ride_of([(4, 350), (2, 150)]), () => {
+    run = run_command("ride.csv --cp 250 --capacity 20000 -o /dev/null --start 250 --debrief 50")
+    expect run == CommandResult { stdout }
   })
 }
