@@ -1,6 +1,7 @@
 // These tests run the real main on a simulated machine.
 import server/scenarios { CommandResult, check_all_or_nothing, read_file, run_command, write_file }
 import ./readback
+import ./sample_rides { intervals, ride_of, rows }
 
 const command = "ride.csv --cp 250 --capacity 20000 -o strip.svg"
 
@@ -8,22 +9,13 @@ fn with_ride(ride: Str, scene: fn()) {
   scenarios.run(main, autostart: false, files: [("ride.csv", ride), ("strip.svg", "old")], scene)
 }
 
-// Four efforts with gaps between them, on a clock that doesn't start at zero.
-fn four_efforts() -> Text {
-  var text = "timestamp,power\n1000,100\n"
-  for (start, seconds, watts) in [
-    (60, 30, 450),
-    (3600, 90, 550),
-    (7200, 10, 300),
-    (9000, 60, 500),
-  ] {
-    for second in start..start + seconds { text.add("{1000 + second},{watts}\n") }
-  }
-
-  text
-}
-
 test "prints the three deepest dips" with scenarios {
+  // Four efforts with gaps between them, on a clock that doesn't start at zero.
+  ride = "timestamp,power\n1000,100\n"
+    + rows(1060, 30, 450)
+    + rows(4600, 90, 550)
+    + rows(8200, 10, 300)
+    + rows(10_000, 60, 500)
   stdout = """
     Deepest dips:
     1. starts at 1:00:00, lowest 0 J (0%) at 1:01:06
@@ -31,7 +23,7 @@ test "prints the three deepest dips" with scenarios {
     3. starts at 0:01:00, lowest 14,000 J (70%) at 0:01:29
 
     """
-  with_ride(four_efforts(), () => { expect run_command(command) == CommandResult { stdout } })
+  with_ride(ride, () => { expect run_command(command) == CommandResult { stdout } })
 }
 
 test "says so when there are no dips" with scenarios {
@@ -124,43 +116,25 @@ test "a gap of exactly a day gets none, and a row with an empty cell ends one" w
   })
 }
 
-// A row every `step` seconds, from 0 to `last`.
-fn steady_ride(watts: Int, step: Int, last: Int) -> Text {
-  require step > 0
-
-  var text = ""
-  for second in 0..=last by step { text.add("{second},{watts}\n") }
-  text
-}
-
 fn sparse_warning(share: Str) -> Text {
   "wprime: warning: {share} seconds have no power and count as rest, so the dips may be too shallow\n"
 }
 
 test "warns of a recording that only has every fifth second" with scenarios {
   stdout = "Deepest dips:\n1. starts at 0:00:00, lowest 16,931 J (84%) at 0:09:55\n"
-  with_ride(steady_ride(400, 5, 595), () => {
+  with_ride(rows(0, 596, 400, step: 5), () => {
     expect run_command(command) == CommandResult { stdout, stderr: sparse_warning("476 of 596") }
   })
 }
 
-// Nineteen seconds, in which every other one has `cell` for its power, from the first to the last.
-fn alternating_ride(cell: Str) -> Text {
-  var text = ""
-  for second in 0..=18 {
-    text.add("{second},{if second % 2 == 0 { cell } else { "450" }}\n")
-  }
-
-  text
-}
-
 test "ten empty cells get a warning, and otherwise do just what ten zeros do" with scenarios {
   stdout = "Deepest dips:\n1. starts at 0:00:01, lowest 18,286 J (91%) at 0:00:17\n"
-  with_ride(alternating_ride("0"), () => {
+  with_zeros = ride_of(intervals(9, (1, 0), (1, 450)) + [(1, 0)])
+  with_ride(with_zeros, () => {
     expect run_command(command) == CommandResult { stdout }
     picture_of_zeros = read_file("strip.svg")
 
-    write_file("ride.csv", alternating_ride(""))
+    write_file("ride.csv", with_zeros.replace(",0\n", ",\n"))
     write_file("strip.svg", "old")
     expect run_command(command) == CommandResult { stdout, stderr: sparse_warning("10 of 19") }
     expect read_file("strip.svg") == picture_of_zeros
@@ -169,7 +143,7 @@ test "ten empty cells get a warning, and otherwise do just what ten zeros do" wi
 
 test "nine gaps get no warning" with scenarios {
   stdout = "Deepest dips:\n1. starts at 0:00:00, lowest 18,108 J (90%) at 0:00:18\n"
-  with_ride(steady_ride(450, 2, 18), () => {
+  with_ride(rows(0, 19, 450, step: 2), () => {
     expect run_command(command) == CommandResult { stdout }
   })
 }
@@ -190,7 +164,7 @@ test "a meter that dies partway is one gap, and gets no warning" with scenarios 
 
 // The picture can't be saved, which keeps this quick and shows that the warnings don't wait for it.
 test "the warning of a sparse recording comes once, after those of long gaps" with scenarios {
-  with_ride(steady_ride(250, 2, 18) + "90000,250\n180000,250\n", () => {
+  with_ride(rows(0, 19, 250, step: 2) + "90000,250\n180000,250\n", () => {
     run = run_command("ride.csv --cp 250 --capacity 20000 -o nowhere/strip.svg")
     expect run.stderr.cut_text("wprime: can't save").0 == """
       wprime: warning: a gap of 1 day starts at 0:00:19, so check the timestamps
@@ -227,11 +201,11 @@ table Meter   | cell: Str     | is_spike: Bool {
 
 // Each row is that many seconds after the one before. Eight are too few to be sparse.
 type Step = Int where 1 <= it <= 40
-type Rows = List<(Step, Meter)> where it.size <= 8
+type Readings = List<(Step, Meter)> where it.size <= 8
 
-test "a ride is warned of just if a power is above 3,000 W" (rows: Rows) with scenarios {
+test "a ride is warned of just if a power is above 3,000 W" (readings: Readings) with scenarios {
   var ride = "500,200\n", second: Size = 0, spikes = List<Size>()
-  for (step, meter) in rows {
+  for (step, meter) in readings {
     second += step
     ride.add("{500 + second},{meter.cell}\n")
     if meter.is_spike { spikes.push(second) }
@@ -247,7 +221,7 @@ test "a ride is warned of just if a power is above 3,000 W" (rows: Rows) with sc
 
 // The picture can't be saved, which keeps this quick.
 test "the warning of impossible powers comes once, after the others" with scenarios {
-  with_ride(steady_ride(4000, 2, 2000) + "90000,250\n", () => {
+  with_ride(rows(0, 2001, 4000, step: 2) + "90000,250\n", () => {
     run = run_command("ride.csv --cp 250 --capacity 20000 -o nowhere/strip.svg")
     expect run.stderr.cut_text("wprime: can't save").0
       == "wprime: warning: a gap of 1 day starts at 0:33:21, so check the timestamps\n"
@@ -258,7 +232,7 @@ test "the warning of impossible powers comes once, after the others" with scenar
 
 test "a rejected ride gets no warning" with scenarios {
   stderr = "wprime: line 122: the power is negative\n"
-  with_ride(steady_ride(each(400, 4000), 5, 595) + "90000,400\n90001,-1\n", () => {
+  with_ride(rows(0, 596, each(400, 4000), step: 5) + "90000,400\n90001,-1\n", () => {
     expect run_command(command) == CommandResult { exit_code: 1, stderr }
   })
 }
@@ -300,16 +274,6 @@ test "paints one cell for each second, gaps included" with scenarios {
   })
 }
 
-// Two efforts, with a minute of easy riding and a gap of 30 seconds between them.
-fn two_efforts() -> Text {
-  var text = ""
-  for (start, seconds, watts) in [(0, 40, 400), (40, 60, 100), (130, 25, 560)] {
-    for second in start..start + seconds { text.add("{second},{watts}\n") }
-  }
-
-  text
-}
-
 // The balances were worked out separately, from the formula in NOTES.md.
 test "the dips depend on the rider's critical power and capacity" with scenarios {
   (rider, second_effort, first_effort) = each(
@@ -324,7 +288,10 @@ test "the dips depend on the rider's critical power and capacity" with scenarios
     2. starts at 0:00:00, lowest {first_effort} at 0:00:39
 
     """
-  with_ride(two_efforts(), () => {
+
+  // Two efforts, with a minute of easy riding and a gap of 30 seconds between them.
+  ride = rows(0, 40, 400) + rows(40, 60, 100) + rows(130, 25, 560)
+  with_ride(ride, () => {
     expect run_command("ride.csv {rider} -o strip.svg") == CommandResult { stdout }
   })
 }
@@ -458,23 +425,6 @@ test "whatever fails, the picture is the old one or the new one" with scenarios 
 }
 
 const header = "rank\tstart\teffort\twatts\tfrom\tlowest\tempty\trest\twatts\tto\thalf"
-
-// A row for each second of each (seconds, watts) in turn.
-fn ride_of(stretches: [(Int, Int)]) -> Text {
-  var text = "time,power\n", second = 0
-  for (seconds, watts) in stretches {
-    for _ in 0..seconds {
-      text.add("{second},{watts}\n")
-      second += 1
-    }
-  }
-
-  text
-}
-
-fn intervals(count: Size, effort: (Int, Int), rest: (Int, Int)) -> List<(Int, Int)> {
-  List.filled_by(2 * count, index => if index % 2 == 0 { effort } else { rest })
-}
 
 fn expect_debrief(ride: Str, capacity: Str, percent: Int, stdout: Str, stderr: Str = "") {
   with_ride(ride, () => {
@@ -636,7 +586,7 @@ test "--debrief takes only a whole number from 1 to 100" with scenarios {
 
 test "a debrief doesn't change the report, the warnings, the picture or a rejection"
     with scenarios {
-  with_ride(each(four_intervals(), steady_ride(4000, 5, 595), "5,200\n6,-1\n"), () => {
+  with_ride(each(four_intervals(), rows(0, 596, 4000, step: 5), "5,200\n6,-1\n"), () => {
     plain = run_command(command)
     picture_before = read_file("strip.svg")
 
