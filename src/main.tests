@@ -3,11 +3,23 @@ import server/scenarios { CommandResult, check_all_or_nothing, read_file, run_co
 import ./readback
 import ./sample_rides { intervals, ride_of, rows }
 
-const command = "ride.csv --cp 250 --capacity 20000 -o strip.svg"
+// A command line for the ride that `with_ride` saves, at a critical power of 250 W.
+fn command(options: Str = "", capacity: Str = "20000", out: Str = "strip.svg") -> Text {
+  "ride.csv --cp 250 --capacity {capacity} -o {out} {options}"
+}
 
 fn with_ride(ride: Str, scene: fn()) {
   scenarios.run(main, autostart: false, files: [("ride.csv", ride), ("strip.svg", "old")], scene)
 }
+
+// Expects the command to succeed on the ride, and to print just this.
+fn expect_printed(ride: Str, command_line: Str, stdout: Str, stderr: Str = "") {
+  with_ride(ride, () => {
+    expect run_command(command_line) == CommandResult { stdout, stderr }
+  })
+}
+
+fn saved_picture() -> Text { read_file("strip.svg") else panic("no picture") }
 
 test "prints the three deepest dips" with scenarios {
   // Four efforts with gaps between them, on a clock that doesn't start at zero.
@@ -23,13 +35,11 @@ test "prints the three deepest dips" with scenarios {
     3. starts at 0:01:00, lowest 14,000 J (70%) at 0:01:29
 
     """
-  with_ride(ride, () => { expect run_command(command) == CommandResult { stdout } })
+  expect_printed(ride, command(), stdout)
 }
 
 test "says so when there are no dips" with scenarios {
-  with_ride("0,250\n", () => {
-    expect run_command(command) == CommandResult { stdout: "No dips: the reserve stayed full.\n" }
-  })
+  expect_printed("0,250\n", command(), "No dips: the reserve stayed full.\n")
 }
 
 test "reads a file with quoted notes, CR LF, a blank row and several time zones" with scenarios {
@@ -44,7 +54,7 @@ test "reads a file with quoted notes, CR LF, a blank row and several time zones"
     "",
   ].join("\r\n")
   stdout = "Deepest dips:\n1. starts at 0:00:01, lowest 18,524 J (92%) at 0:00:05\n"
-  with_ride(ride, () => { expect run_command(command) == CommandResult { stdout } })
+  expect_printed(ride, command(), stdout)
 }
 
 test "rejects a bad ride, and names the line" with scenarios {
@@ -63,7 +73,7 @@ test "rejects a bad ride, and names the line" with scenarios {
     ("", "the ride file has no readings"),
   )
   with_ride(ride, () => {
-    expect run_command(command) == CommandResult { exit_code: 1, stderr: "wprime: {message}\n" }
+    expect run_command(command()) == CommandResult { exit_code: 1, stderr: "wprime: {message}\n" }
     expect read_file("strip.svg") == "old"
   })
 }
@@ -77,7 +87,7 @@ test "two stray quotes don't hide the effort between them" with scenarios {
 
   stderr = "wprime: line 61: a quoted cell runs past the end of its line\n"
   with_ride(ride, () => {
-    expect run_command(command) == CommandResult { exit_code: 1, stderr }
+    expect run_command(command()) == CommandResult { exit_code: 1, stderr }
     expect read_file("strip.svg") == "old"
   })
 }
@@ -91,7 +101,7 @@ test "a reading after 21 days is rejected, and doesn't use up the memory" with s
   )
   stderr = "wprime: line 3: the timestamp is more than 21 days after the first one\n"
   with_ride(ride, () => {
-    expect run_command(command) == CommandResult { exit_code: 1, stderr }
+    expect run_command(command()) == CommandResult { exit_code: 1, stderr }
     expect read_file("strip.svg") == "old"
   })
 }
@@ -104,14 +114,12 @@ test "a gap of a day and a second gets a warning" with scenarios {
 
     """
   stderr = "wprime: warning: a gap of 1 day starts at 0:00:01, so check the timestamps\n"
-  with_ride("0,350\n86402,450\n", () => {
-    expect run_command(command) == CommandResult { stdout, stderr }
-  })
+  expect_printed("0,350\n86402,450\n", command(), stdout, stderr)
 }
 
 test "a gap of exactly a day gets none, and a row with an empty cell ends one" with scenarios {
   with_ride(each("0,350\n86401,450\n", "0,350\n1,\n86402,450\n"), () => {
-    run = run_command(command)
+    run = run_command(command())
     expect run.exit_code == 0 and run.stderr == ""
   })
 }
@@ -122,50 +130,42 @@ fn sparse_warning(share: Str) -> Text {
 
 test "warns of a recording that only has every fifth second" with scenarios {
   stdout = "Deepest dips:\n1. starts at 0:00:00, lowest 16,931 J (84%) at 0:09:55\n"
-  with_ride(rows(0, 596, 400, step: 5), () => {
-    expect run_command(command) == CommandResult { stdout, stderr: sparse_warning("476 of 596") }
-  })
+  expect_printed(rows(0, 596, 400, step: 5), command(), stdout, sparse_warning("476 of 596"))
 }
 
 test "ten empty cells get a warning, and otherwise do just what ten zeros do" with scenarios {
   stdout = "Deepest dips:\n1. starts at 0:00:01, lowest 18,286 J (91%) at 0:00:17\n"
   with_zeros = ride_of(intervals(9, (1, 0), (1, 450)) + [(1, 0)])
   with_ride(with_zeros, () => {
-    expect run_command(command) == CommandResult { stdout }
+    expect run_command(command()) == CommandResult { stdout }
     picture_of_zeros = read_file("strip.svg")
 
     write_file("ride.csv", with_zeros.replace(",0\n", ",\n"))
     write_file("strip.svg", "old")
-    expect run_command(command) == CommandResult { stdout, stderr: sparse_warning("10 of 19") }
+    expect run_command(command()) == CommandResult { stdout, stderr: sparse_warning("10 of 19") }
     expect read_file("strip.svg") == picture_of_zeros
   })
 }
 
 test "nine gaps get no warning" with scenarios {
   stdout = "Deepest dips:\n1. starts at 0:00:00, lowest 18,108 J (90%) at 0:00:18\n"
-  with_ride(rows(0, 19, 450, step: 2), () => {
-    expect run_command(command) == CommandResult { stdout }
-  })
+  expect_printed(rows(0, 19, 450, step: 2), command(), stdout)
 }
 
 test "a ride whose power cells are all empty gets the warning" with scenarios {
   (ride, share) = each(("0,\n1,\n2,\n", "3 of 3"), ("7,\n", "1 of 1"), ("0,\n99,\n", "100 of 100"))
   stdout = "No dips: the reserve stayed full.\n"
-  with_ride(ride, () => {
-    expect run_command(command) == CommandResult { stdout, stderr: sparse_warning(share) }
-  })
+  expect_printed(ride, command(), stdout, sparse_warning(share))
 }
 
 test "a meter that dies partway is one gap, and gets no warning" with scenarios {
-  with_ride("0,0\n1,\n2,\n600,\n", () => {
-    expect run_command(command) == CommandResult { stdout: "No dips: the reserve stayed full.\n" }
-  })
+  expect_printed("0,0\n1,\n2,\n600,\n", command(), "No dips: the reserve stayed full.\n")
 }
 
 // The picture can't be saved, which keeps this quick and shows that the warnings don't wait for it.
 test "the warning of a sparse recording comes once, after those of long gaps" with scenarios {
   with_ride(rows(0, 19, 250, step: 2) + "90000,250\n180000,250\n", () => {
-    run = run_command("ride.csv --cp 250 --capacity 20000 -o nowhere/strip.svg")
+    run = run_command(command(out: "nowhere/strip.svg"))
     expect run.stderr.cut_text("wprime: can't save").0 == """
       wprime: warning: a gap of 1 day starts at 0:00:19, so check the timestamps
       wprime: warning: a gap of 1 day starts at 25:00:01, so check the timestamps
@@ -186,9 +186,8 @@ test "an impossible reading gets a warning, and is still used as written" with s
 
     """
   stderr = spike_warning("1 of 600", "0:05:00")
-  with_ride(ride_of([(100, 200), (1, 3000), (199, 200), (1, 65535), (299, 200)]), () => {
-    expect run_command(command) == CommandResult { stdout, stderr }
-  })
+  ride = ride_of([(100, 200), (1, 3000), (199, 200), (1, 65535), (299, 200)])
+  expect_printed(ride, command(), stdout, stderr)
 }
 
 table Meter   | cell: Str     | is_spike: Bool {
@@ -214,7 +213,7 @@ test "a ride is warned of just if a power is above 3,000 W" (readings: Readings)
   share = "{spikes.size} of {second + 1}"
   stderr = spikes.first().map(first => spike_warning(share, report.elapsed(first))) else ""
   with_ride(ride, () => {
-    run = run_command(command)
+    run = run_command(command())
     expect run.exit_code == 0 and run.stderr == stderr
   })
 }
@@ -222,7 +221,7 @@ test "a ride is warned of just if a power is above 3,000 W" (readings: Readings)
 // The picture can't be saved, which keeps this quick.
 test "the warning of impossible powers comes once, after the others" with scenarios {
   with_ride(rows(0, 2001, 4000, step: 2) + "90000,250\n", () => {
-    run = run_command("ride.csv --cp 250 --capacity 20000 -o nowhere/strip.svg")
+    run = run_command(command(out: "nowhere/strip.svg"))
     expect run.stderr.cut_text("wprime: can't save").0
       == "wprime: warning: a gap of 1 day starts at 0:33:21, so check the timestamps\n"
         + sparse_warning("88,999 of 90,001")
@@ -233,14 +232,14 @@ test "the warning of impossible powers comes once, after the others" with scenar
 test "a rejected ride gets no warning" with scenarios {
   stderr = "wprime: line 122: the power is negative\n"
   with_ride(rows(0, 596, each(400, 4000), step: 5) + "90000,400\n90001,-1\n", () => {
-    expect run_command(command) == CommandResult { exit_code: 1, stderr }
+    expect run_command(command()) == CommandResult { exit_code: 1, stderr }
   })
 }
 
 test "a column that isn't read may be in another encoding" with scenarios {
   with_ride("", () => {
     write_file("ride.csv", concat(["time,power,", [0xb0], "C\n0,200,20\n"]))
-    expect run_command(command).exit_code == 0
+    expect run_command(command()).exit_code == 0
   })
 }
 
@@ -258,16 +257,10 @@ test "refuses a rider who can't exist, or a file that doesn't" with scenarios {
   })
 }
 
-fn saved_cells() -> List<Text> {
-  svg = read_file("strip.svg") else panic("no picture")
-  (_, some(rest)) = svg.cut_text(`<g id="strip"`) else panic("no strip")
-  rest.cut_text("</g>").0.split_text(`fill="`).map(part => "{part[..7]}")[1..]
-}
-
 test "paints one cell for each second, gaps included" with scenarios {
   with_ride("10,250\n11,10250\n12,20250\n3010,0\n3011,10250\n", () => {
-    expect run_command(command).exit_code == 0
-    cells = saved_cells()
+    expect run_command(command()).exit_code == 0
+    cells = readback.colors(saved_picture())
     expect cells.size == 3002
     expect cells[..3] == ["#a4e6c4", "#ee7624", "#2e0a30"]
     expect cells[3000..] == cells[..2]
@@ -291,20 +284,17 @@ test "the dips depend on the rider's critical power and capacity" with scenarios
 
   // Two efforts, with a minute of easy riding and a gap of 30 seconds between them.
   ride = rows(0, 40, 400) + rows(40, 60, 100) + rows(130, 25, 560)
-  with_ride(ride, () => {
-    expect run_command("ride.csv {rider} -o strip.svg") == CommandResult { stdout }
-  })
+  expect_printed(ride, "ride.csv {rider} -o strip.svg", stdout)
 }
 
 test "the picture is for the rider on the command line" with scenarios {
   // Each second spends a quarter of the reserve. The rest then wins back 1 - 1/e of it in 40 s.
   with_ride("0,2200\n1,2200\n2,2200\n3,2200\n43,0\n", () => {
     expect run_command("ride.csv --cp 200 --capacity 8000 -o strip.svg").exit_code == 0
-    cells = saved_cells()
+    svg = saved_picture()
+    cells = readback.colors(svg)
     expect cells[..4] == ["#eec04a", "#ee7624", "#b81e3c", "#2e0a30"]
     expect cells[43] == ramp.color_at(0.632121).css()
-
-    svg = read_file("strip.svg") else panic("no picture")
     expect svg.contains("Critical power 200 W") and svg.contains("full, 8,000 J")
     expect svg.contains(">starts at 0:00:00, lowest 0 J (0%) at 0:00:03<")
   })
@@ -320,8 +310,8 @@ test "the picture marks each printed dip with its rank, and has a caption for it
     """
   stderr = spike_warning("3 of 521", "0:00:00")
   with_ride("0,5250\n200,15250\n500,10250\n520,0\n", () => {
-    expect run_command(command) == CommandResult { stdout, stderr }
-    svg = read_file("strip.svg") else panic("no picture")
+    expect run_command(command()) == CommandResult { stdout, stderr }
+    svg = saved_picture()
     expect readback.markers(svg).map(badge => badge.text) == ["3", "1", "2"]
     expect readback.captions(svg).map(caption => "{caption.text[..2]}") == ["1.", "2.", "3."]
     readback.expect_marks_match(svg, stdout)
@@ -332,8 +322,8 @@ test "the picture's time labels stand at the times that they name" with scenario
   stdout = "Deepest dips:\n1. starts at 0:11:00, lowest 16,000 J (80%) at 0:11:00\n"
   stderr = spike_warning("1 of 1,301", "0:11:00")
   with_ride("0,250\n660,4250\n1300,0\n", () => {
-    expect run_command(command) == CommandResult { stdout, stderr }
-    svg = read_file("strip.svg") else panic("no picture")
+    expect run_command(command()) == CommandResult { stdout, stderr }
+    svg = saved_picture()
     expect readback.row_labels(svg).map(label => label.text) == ["0:00:00", "0:10:00", "0:20:00"]
 
     left = readback.number(readback.strip_lines(svg)[60], "x")
@@ -381,7 +371,7 @@ test "a file is replaced just if its name ends in .svg, in any mix of capitals" 
   )
   name = stem + ending
   scenarios.run(main, autostart: false, files: [("ride.csv", "0,300\n"), (name, "old")], () => {
-    run = run_command("ride.csv --cp 250 --capacity 20000 -o {name}")
+    run = run_command(command(out: name))
     if is_picture {
       expect run.exit_code == 0 and (read_file(name) else "").starts_with("<svg")
     } else {
@@ -394,44 +384,37 @@ test "a file is replaced just if its name ends in .svg, in any mix of capitals" 
 test "any other name is refused before the ride is read, unless it's /dev/null" with scenarios {
   name = each("strip", "svg", "strip.svg/", "/dev/stdout", "/DEV/NULL", "/dev//null", "dev/null")
   with_ride("0,-1\n", () => {
-    run = run_command("ride.csv --cp 250 --capacity 20000 -o {name}")
+    run = run_command(command(out: name))
     expect run.exit_code == 2 and run.stdout == "" and run.stderr.contains("--out")
-    expect run_command("ride.csv --cp 250 --capacity 20000 -o /dev/null").exit_code == 1
+    expect run_command(command(out: "/dev/null")).exit_code == 1
   })
 }
 
 test "says so when the picture can't be saved" with scenarios {
   with_ride("0,300\n", () => {
-    run = run_command("ride.csv --cp 250 --capacity 20000 -o nowhere/strip.svg")
+    run = run_command(command(out: "nowhere/strip.svg"))
     expect run.exit_code == 3 and run.stderr.contains("can't save the picture")
   })
 }
 
 test "a picture's name that can't even be looked up isn't blamed on the ride" with scenarios {
-  out = each("private/strip.svg", "{"a".repeat(300)}.svg")
+  name = each("private/strip.svg", "{"a".repeat(300)}.svg")
   with_ride("0,300\n", () => {
     scenarios.main_host().edit_disk(disk => {
       disk.files["private/strip.svg"] = []
       disk.denied = ["private/strip.svg"]
     })
 
-    run = run_command("ride.csv --cp 250 --capacity 20000 -o {out}")
+    run = run_command(command(out: name))
     expect run.exit_code == 3 and run.stderr.contains("can't save the picture")
   })
 }
 
 test "whatever fails, the picture is the old one or the new one" with scenarios {
-  with_ride("0,300\n5,300\n", () => check_all_or_nothing(command))
+  with_ride("0,300\n5,300\n", () => check_all_or_nothing(command()))
 }
 
 const header = "rank\tstart\teffort\twatts\tfrom\tlowest\tempty\trest\twatts\tto\thalf"
-
-fn expect_debrief(ride: Str, capacity: Str, percent: Int, stdout: Str, stderr: Str = "") {
-  with_ride(ride, () => {
-    run = run_command("ride.csv --cp 250 --capacity {capacity} -o strip.svg --debrief {percent}")
-    expect run == CommandResult { stdout, stderr }
-  })
-}
 
 fn four_intervals() -> Text {
   ride_of([(60, 200)] + intervals(4, (120, 400), (180, 130)) + [(120, 150)])
@@ -454,7 +437,7 @@ test "a debrief has a row for each interval, and not only the three deepest" wit
     Capacity that fits: 36,542 J
 
     """
-  expect_debrief(four_intervals(), "20000", 60, stdout)
+  expect_printed(four_intervals(), command("--debrief 60"), stdout)
 }
 
 test "a rest that never wins back half has a dash" with scenarios {
@@ -474,7 +457,8 @@ test "a rest that never wins back half has a dash" with scenarios {
     Capacity that fits: 3,860 J
 
     """
-  expect_debrief(ride_of(intervals(4, (3, 650), (3, 50))), "1000", 50, stdout)
+  ride = ride_of(intervals(4, (3, 650), (3, 50)))
+  expect_printed(ride, command("--debrief 50", capacity: "1000"), stdout)
 }
 
 test "a dip that isn't listed is part of the rest before it, and so are gaps" with scenarios {
@@ -491,7 +475,8 @@ test "a dip that isn't listed is part of the rest before it, and so are gaps" wi
     Work on empty: 0 J
 
     """
-  expect_debrief("0,1050\n1,250\n2,50\n30,600\n60,651\n61,200\n62,200\n", "1000", 60, stdout)
+  ride = "0,1050\n1,250\n2,50\n30,600\n60,651\n61,200\n62,200\n"
+  expect_printed(ride, command("--debrief 60", capacity: "1000"), stdout)
 }
 
 test "an effort that empties the reserve twice includes the gap between" with scenarios {
@@ -507,7 +492,8 @@ test "an effort that empties the reserve twice includes the gap between" with sc
 
     """
   ride = "100,5450\n101,5250\n102,\n104,850.25\n105,100\n106,100\n"
-  expect_debrief(ride, "10000", 1, stdout, spike_warning("2 of 7", "0:00:00"))
+  stderr = spike_warning("2 of 7", "0:00:00")
+  expect_printed(ride, command("--debrief 1", capacity: "10000"), stdout, stderr)
 }
 
 test "a debrief says so when no dip is below the percentage" with scenarios {
@@ -519,7 +505,7 @@ test "a debrief says so when no dip is below the percentage" with scenarios {
     Work on empty: 0 J
 
     """
-  expect_debrief("0,450\n1,100\n", "1000", 80, stdout)
+  expect_printed("0,450\n1,100\n", command("--debrief 80", capacity: "1000"), stdout)
 }
 
 test "a ride that ends just as the reserve runs out has no rest" with scenarios {
@@ -533,7 +519,7 @@ test "a ride that ends just as the reserve runs out has no rest" with scenarios 
     Work on empty: 0 J
 
     """
-  expect_debrief(ride_of([(2, 100), (5, 450)]), "1000", 100, stdout)
+  expect_printed(ride_of([(2, 100), (5, 450)]), command("--debrief 100", capacity: "1000"), stdout)
 }
 
 test "a ride with no power gets its warning with a debrief too" with scenarios {
@@ -544,41 +530,38 @@ test "a ride with no power gets its warning with a debrief too" with scenarios {
     Work on empty: 0 J
 
     """
-  with_ride("0,\n1,\n2,\n", () => {
-    expect run_command("{command} --debrief 100")
-      == CommandResult { stdout, stderr: sparse_warning("3 of 3") }
-  })
-}
-
-fn debrief_with(capacity: Str) -> Text {
-  run = run_command("ride.csv --cp 250 --capacity {capacity} -o strip.svg --debrief 60")
-  expect run.exit_code == 0
-  run.stdout
+  expect_printed("0,\n1,\n2,\n", command("--debrief 100"), stdout, sparse_warning("3 of 3"))
 }
 
 test "the capacity that fits leaves no work on empty, and a joule less does" with scenarios {
+  (capacity, ending) = each(
+    ("36542", "Work on empty: 0 J\n"),
+    ("36541", "Work on empty: 1 J\nCapacity that fits: 36,542 J\n"),
+    ("0.000001", "Capacity that fits: 36,542 J\n"),
+  )
   with_ride(four_intervals(), () => {
-    expect debrief_with("36542").ends_with("Work on empty: 0 J\n")
-    expect debrief_with("36541").ends_with("Work on empty: 1 J\nCapacity that fits: 36,542 J\n")
-    expect debrief_with("0.000001").ends_with("Capacity that fits: 36,542 J\n")
+    run = run_command(command("--debrief 60", capacity))
+    expect run.exit_code == 0 and run.stdout.ends_with(ending)
   })
 }
 
 test "a capacity only fits if --capacity accepts it" with scenarios {
-  with_ride("0,4611686018677\n1,4611686018677\n", () => {
-    expect debrief_with("1000").ends_with("Capacity that fits: 9,223,372,036,854 J\n")
-    expect debrief_with("9223372036854").ends_with("Work on empty: 0 J\n")
-
-    write_file("ride.csv", "0,4611686018677\n1,4611686018678\n")
-    expect debrief_with("9223372036854").ends_with("Work on empty: 1 J\nCapacity that fits: none\n")
-    expect run_command("ride.csv --cp 250 --capacity 9223372036855 -o strip.svg").exit_code == 2
+  (last_watts, capacity, ending) = each(
+    (4_611_686_018_677, "1000", "Capacity that fits: 9,223,372,036,854 J\n"),
+    (4_611_686_018_677, "9223372036854", "Work on empty: 0 J\n"),
+    (4_611_686_018_678, "9223372036854", "Work on empty: 1 J\nCapacity that fits: none\n"),
+  )
+  with_ride("0,4611686018677\n1,{last_watts}\n", () => {
+    run = run_command(command("--debrief 60", capacity))
+    expect run.exit_code == 0 and run.stdout.ends_with(ending)
+    expect run_command(command(capacity: "9223372036855")).exit_code == 2
   })
 }
 
 test "--debrief takes only a whole number from 1 to 100" with scenarios {
   percent = each("101", "0", "-5", "60.5", "60%", "1e1", "sixty", "99999999999999999999", "")
   with_ride("0,300\n", () => {
-    run = run_command("{command} --debrief {percent}")
+    run = run_command(command("--debrief {percent}"))
     expect run.exit_code == 2 and run.stdout == "" and run.stderr.contains("--debrief")
     expect read_file("strip.svg") == "old"
   })
@@ -587,19 +570,13 @@ test "--debrief takes only a whole number from 1 to 100" with scenarios {
 test "a debrief doesn't change the report, the warnings, the picture or a rejection"
     with scenarios {
   with_ride(each(four_intervals(), rows(0, 596, 4000, step: 5), "5,200\n6,-1\n"), () => {
-    plain = run_command(command)
+    plain = run_command(command())
     picture_before = read_file("strip.svg")
 
     write_file("strip.svg", "old")
-    run = run_command("{command} --debrief 60")
+    run = run_command(command("--debrief 60"))
     expect CommandResult { ..run, stdout: run.stdout.cut_text("Dips below").0 } == plain
     expect read_file("strip.svg") == picture_before
-  })
-}
-
-fn expect_printed(ride: Str, options: Str, stdout: Str) {
-  with_ride(ride, () => {
-    expect run_command("{command} {options}") == CommandResult { stdout }
   })
 }
 
@@ -612,17 +589,14 @@ test "a climb drains from the starting balance, and percentages are of the capac
     ("--start 20000", "14,000 J (70%) at 0:00:59"),
     ("", "14,000 J (70%) at 0:00:59"),
   )
-  expect_printed(
-    ride_of([(60, 350)]),
-    option,
-    "Deepest dips:\n1. starts at 0:00:00, lowest {lowest}\n",
-  )
+  stdout = "Deepest dips:\n1. starts at 0:00:00, lowest {lowest}\n"
+  expect_printed(ride_of([(60, 350)]), command(option), stdout)
 }
 
 test "--start is written as --capacity is" with scenarios {
   start = each("8000", "+8000", "08000", "8e3", "8000.999999")
   stdout = "Deepest dips:\n1. starts at 0:00:00, lowest 7,900 J (39%) at 0:00:00\n"
-  expect_printed("0,350\n", "--start {start}", stdout)
+  expect_printed("0,350\n", command("--start {start}"), stdout)
 }
 
 test "a start that's negative, above the capacity or no number is refused" with scenarios {
@@ -639,7 +613,7 @@ test "a start that's negative, above the capacity or no number is refused" with 
     "",
   )
   with_ride(ride_of([(3, 350)]), () => {
-    run = run_command("{command} --start {start}")
+    run = run_command(command("--start {start}"))
     expect run.exit_code == 2 and run.stdout == "" and run.stderr.contains("--start")
     expect read_file("strip.svg") == "old"
   })
@@ -653,19 +627,19 @@ test "the help has --start" with scenarios {
 
 test "a full start stays full on an easy ride" with scenarios {
   stdout = "No dips: the reserve stayed full.\n"
-  expect_printed(ride_of([(5, 200), (5, 250)]), "--start 20000", stdout)
+  expect_printed(ride_of([(5, 200), (5, 250)]), command("--start 20000"), stdout)
 }
 
 test "a part-spent start is reported even if the ride never drains it" with scenarios {
   (watts, lowest) = each((250, "8,000 J"), (150, "8,059 J"))
   stdout = "Deepest dips:\n1. starts at 0:00:00, lowest {lowest} (40%) at 0:00:00\n"
-  expect_printed(ride_of([(60, watts)]), "--start 8000", stdout)
+  expect_printed(ride_of([(60, watts)]), command("--start 8000"), stdout)
 }
 
 test "a start adds no cell, and colors are still shares of the capacity" with scenarios {
   with_ride("100,5250\n101,5250\n102,5250\n", () => {
-    expect run_command("{command} --start 15000").exit_code == 0
-    expect saved_cells() == ["#ee7624", "#b81e3c", "#2e0a30"]
+    expect run_command(command("--start 15000")).exit_code == 0
+    expect readback.colors(saved_picture()) == ["#ee7624", "#b81e3c", "#2e0a30"]
   })
 }
 
@@ -677,8 +651,8 @@ test "the line under the title gives the start, rounded down, just if it's given
     ("", ""),
   )
   with_ride("0,350\n", () => {
-    run = run_command("{command} {option}")
-    svg = read_file("strip.svg") else panic("no picture")
+    run = run_command(command(option))
+    svg = saved_picture()
     expect svg.contains(">Critical power 250 W, {words}one cell per second<")
     expect svg.contains(">full, 20,000 J<")
     readback.expect_marks_match(svg, run.stdout)
@@ -700,7 +674,7 @@ test "a row that starts at 0:00:00 is from the starting balance" with scenarios 
 
     """
   ride = ride_of([(60, 350), (120, 150), (50, 400), (30, 100)])
-  expect_printed(ride, "--start 8000 --debrief 50", stdout)
+  expect_printed(ride, command("--start 8000 --debrief 50"), stdout)
 }
 
 test "a ride that opens with a rest refills from the starting balance" with scenarios {
@@ -719,7 +693,7 @@ test "a ride that opens with a rest refills from the starting balance" with scen
 
     """
   ride = ride_of([(60, 150)] + intervals(2, (50, 450), (90, 100)) + [(52, 450), (20, 100)])
-  expect_printed(ride, "--start 12000 --debrief 40", stdout)
+  expect_printed(ride, command("--start 12000 --debrief 40"), stdout)
 }
 
 test "easy riding before a cut-out climb isn't part of its effort" with scenarios {
@@ -734,7 +708,7 @@ test "easy riding before a cut-out climb isn't part of its effort" with scenario
     Capacity that fits: 90,150 J
 
     """
-  expect_printed(ride_of([(45, 150), (60, 450)]), "--start 8000 --debrief 50", stdout)
+  expect_printed(ride_of([(45, 150), (60, 450)]), command("--start 8000 --debrief 50"), stdout)
 }
 
 test "easy riding before a deeper climb has no rank, badge or row" with scenarios {
@@ -749,8 +723,8 @@ test "easy riding before a deeper climb has no rank, badge or row" with scenario
 
     """
   with_ride(ride_of([(50, 150), (60, 450)]), () => {
-    expect run_command("{command} --start 8000 --debrief 50") == CommandResult { stdout }
-    readback.expect_marks_match(read_file("strip.svg") else panic("no picture"), usual)
+    expect run_command(command("--start 8000 --debrief 50")) == CommandResult { stdout }
+    readback.expect_marks_match(saved_picture(), usual)
   })
 }
 
@@ -767,7 +741,7 @@ test "an easy opening is still a dip if it has the ride's lowest balance" with s
     Work on empty: 0 J
 
     """
-  expect_printed(ride_of([(180, 150), (30, 450)]), "--start 8000 --debrief 60", stdout)
+  expect_printed(ride_of([(180, 150), (30, 450)]), command("--start 8000 --debrief 60"), stdout)
 }
 
 test "a pause that doesn't get back to the start leaves the effort at 0:00:00" with scenarios {
@@ -782,15 +756,19 @@ test "a pause that doesn't get back to the start leaves the effort at 0:00:00" w
 
     """
   ride = ride_of([(20, 350), (10, 150), (20, 450), (20, 100)])
-  expect_printed(ride, "--start 8000 --debrief 50", stdout)
+  expect_printed(ride, command("--start 8000 --debrief 50"), stdout)
 }
 
 test "the capacity that fits is for a run with the same start" with scenarios {
+  (capacity, start, ending) = each(
+    ("20000", 8000, "Capacity that fits: 22,531 J\n"),
+    ("22531", 8000, "Work on empty: 0 J\n"),
+    ("22530", 8000, "1 J\nCapacity that fits: 22,531 J\n"),
+    ("20000", 1000, "Capacity that fits: none\n"),
+  )
   with_ride(ride_of([(120, 150), (70, 450)]), () => {
-    expect debrief_with("20000 --start 8000").ends_with("Capacity that fits: 22,531 J\n")
-    expect debrief_with("22531 --start 8000").ends_with("Work on empty: 0 J\n")
-    expect debrief_with("22530 --start 8000").ends_with("1 J\nCapacity that fits: 22,531 J\n")
-    expect debrief_with("20000 --start 1000").ends_with("Capacity that fits: none\n")
+    run = run_command(command("--start {start} --debrief 60", capacity))
+    expect run.exit_code == 0 and run.stdout.ends_with(ending)
   })
 }
 
@@ -806,8 +784,6 @@ test "a start that's too low for any capacity is debriefed without a picture" wi
     Capacity that fits: none
 
     """
-  with_ride(ride_of([(4, 350), (2, 150)]), () => {
-    run = run_command("ride.csv --cp 250 --capacity 20000 -o /dev/null --start 250 --debrief 50")
-    expect run == CommandResult { stdout }
-  })
+  ride = ride_of([(4, 350), (2, 150)])
+  expect_printed(ride, command("--start 250 --debrief 50", out: "/dev/null"), stdout)
 }

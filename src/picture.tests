@@ -1,4 +1,4 @@
-import ./readback { attribute, number, strip_lines }
+import ./readback { number, strip_lines }
 import ./units { Watts }
 
 fn svg_of(cells: [Color], deepest: [Dip] = []) -> Text {
@@ -20,7 +20,7 @@ test "each second has one cell, in reading order, inside the picture and clear o
   svg = svg_of(colors)
   root = svg.lines()[0]
   cells = strip_lines(svg)
-  expect cells.map(line => "{attribute(line, "fill")}") == colors.map(color => color.css())
+  expect readback.colors(svg) == colors.map(color => color.css())
 
   for second, line in cells {
     expect number(line, "width") == number(cells[0], "width") >= 2

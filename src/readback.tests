@@ -8,7 +8,7 @@ pub fn strip_lines(svg: Str) -> List<Text> {
   lines[start + 1..start + size].map(line => "{line}")
 }
 
-pub fn attribute(line: Str, name: Str) -> Str {
+fn attribute(line: Str, name: Str) -> Str {
   (_, some(rest)) = line.cut_text(" {name}=\"") else panic("no such attribute")
   rest.cut('"').0
 }
@@ -16,6 +16,9 @@ pub fn attribute(line: Str, name: Str) -> Str {
 pub fn number(line: Str, name: Str) -> Int {
   attribute(line, name).to_int() else panic("not a number")
 }
+
+// Each cell's color, in order.
+pub fn colors(svg: Str) -> List<Text> { strip_lines(svg).map(line => "{attribute(line, "fill")}") }
 
 data Cell { left: Int, right: Int, top: Int, bottom: Int }
 
