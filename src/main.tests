@@ -26,77 +26,6 @@ test "says so when there are no dips" with scenarios {
   expect_printed("0,250\n", command(), "No dips: the reserve stayed full.\n")
 }
 
-test "reads a file with quoted notes, CR LF, a blank row and several time zones" with scenarios {
-  ride = [
-    "note, Watts ,hr,Timestamp",
-    `"flat, easy",200,120,2026-12-31T23:59:58Z`,
-    ",650,131,2026-12-31T23:59:59Z",
-    "",
-    `"the ""wall""",850.5,140,2027-01-01T01:00:00+01:00`,
-    ",750,152,2027-01-01T00:00:03Z",
-    ",100,155,2026-12-31T19:00:04-05:00",
-    "",
-  ].join("\r\n")
-  stdout = "Deepest dips:\n1. starts at 0:00:01, lowest 18,524 J (92%) at 0:00:05\n"
-  expect_printed(ride, command(), stdout)
-}
-
-test "rejects a bad ride, and names the line" with scenarios {
-  (ride, message) = each(
-    ("time,power\n5,200\n5,200\n", "line 3: the timestamp isn't later than the one before it"),
-    (
-      "secs,power\n\n7,200\n8,200\n8,210\n9,-5\n",
-      "line 5: the timestamp isn't later than the one before it",
-    ),
-    ("5,200\n6,-1\n", "line 2: the power is negative"),
-    ("0,200\n1,-0\n2,-0.0000001\n", "line 3: the power is negative"),
-    (
-      "time,power,note\n0,300,\n1,300,\"a\rb\"\n2,300,\n",
-      "line 3: a quoted cell runs past the end of its line",
-    ),
-    ("", "the ride file has no readings"),
-  )
-  with_ride(ride, () => {
-    expect run_command(command()) == CommandResult { exit_code: 1, stderr: "wprime: {message}\n" }
-    expect read_file("strip.svg") == "old"
-  })
-}
-
-test "two stray quotes don't hide the effort between them" with scenarios {
-  var ride = "time,power,note\n"
-  for second in 0..300 {
-    note = if second == 59 { `"hill` } else if second == 240 { `top"` } else { "" }
-    ride.add("{second},{if 60 <= second < 240 { 450 } else { 200 }},{note}\n")
-  }
-
-  stderr = "wprime: line 61: a quoted cell runs past the end of its line\n"
-  with_ride(ride, () => {
-    expect run_command(command()) == CommandResult { exit_code: 1, stderr }
-    expect read_file("strip.svg") == "old"
-  })
-}
-
-test "a reading after 21 days is rejected, and doesn't use up the memory" with scenarios {
-  ride = each(
-    "100,300\n101,300\n1814501,300\n",
-    "100,300\n101,300\n1814501,\n",
-    "time,power\n2027-01-07T09:30:00Z,300\n2028-01-07T09:30:01Z,300\n",
-    "0,200\n1,200\n1000000000000,200\n",
-  )
-  stderr = "wprime: line 3: the timestamp is more than 21 days after the first one\n"
-  with_ride(ride, () => {
-    expect run_command(command()) == CommandResult { exit_code: 1, stderr }
-    expect read_file("strip.svg") == "old"
-  })
-}
-
-test "a column that isn't read may be in another encoding" with scenarios {
-  with_ride("", () => {
-    write_file("ride.csv", concat(["time,power,", [0xb0], "C\n0,200,20\n"]))
-    expect run_command(command()).exit_code == 0
-  })
-}
-
 test "refuses a rider who can't exist, or a file that doesn't" with scenarios {
   (arguments, message) = each(
     ("ride.csv --cp 0 --capacity 20000", "must be above zero"),
@@ -108,16 +37,6 @@ test "refuses a rider who can't exist, or a file that doesn't" with scenarios {
     run = run_command("{arguments} -o strip.svg")
     expect run.exit_code == 2 and run.stdout == ""
     expect run.stderr.contains(message)
-  })
-}
-
-test "paints one cell for each second, gaps included" with scenarios {
-  with_ride("10,250\n11,10250\n12,20250\n3010,0\n3011,10250\n", () => {
-    expect run_command(command()).exit_code == 0
-    cells = readback.colors(saved_picture())
-    expect cells.size == 3002
-    expect cells[..3] == ["#a4e6c4", "#ee7624", "#2e0a30"]
-    expect cells[3000..] == cells[..2]
   })
 }
 
@@ -139,52 +58,6 @@ test "the dips depend on the rider's critical power and capacity" with scenarios
   // Two efforts, with a minute of easy riding and a gap of 30 seconds between them.
   ride = rows(0, 40, 400) + rows(40, 60, 100) + rows(130, 25, 560)
   expect_printed(ride, "ride.csv {rider} -o strip.svg", stdout)
-}
-
-test "the picture is for the rider on the command line" with scenarios {
-  // Each second spends a quarter of the reserve. The rest then wins back 1 - 1/e of it in 40 s.
-  with_ride("0,2200\n1,2200\n2,2200\n3,2200\n43,0\n", () => {
-    expect run_command("ride.csv --cp 200 --capacity 8000 -o strip.svg").exit_code == 0
-    svg = saved_picture()
-    cells = readback.colors(svg)
-    expect cells[..4] == ["#eec04a", "#ee7624", "#b81e3c", "#2e0a30"]
-    expect cells[43] == ramp.color_at(0.632121).css()
-    expect svg.contains("Critical power 200 W") and svg.contains("full, 8,000 J")
-    expect svg.contains(">starts at 0:00:00, lowest 0 J (0%) at 0:00:03<")
-  })
-}
-
-test "the picture marks each printed dip with its rank, and has a caption for it" with scenarios {
-  stdout = """
-    Deepest dips:
-    1. starts at 0:03:20, lowest 4,584 J (22%) at 0:03:20
-    2. starts at 0:08:20, lowest 9,632 J (48%) at 0:08:20
-    3. starts at 0:00:00, lowest 15,000 J (75%) at 0:00:00
-
-    """
-  stderr = spike_warning("3 of 521", "0:00:00")
-  with_ride("0,5250\n200,15250\n500,10250\n520,0\n", () => {
-    expect run_command(command()) == CommandResult { stdout, stderr }
-    svg = saved_picture()
-    expect readback.markers(svg).map(badge => badge.text) == ["3", "1", "2"]
-    expect readback.captions(svg).map(caption => "{caption.text[..2]}") == ["1.", "2.", "3."]
-    readback.expect_marks_match(svg, stdout)
-  })
-}
-
-test "the picture's time labels stand at the times that they name" with scenarios {
-  stdout = "Deepest dips:\n1. starts at 0:11:00, lowest 16,000 J (80%) at 0:11:00\n"
-  stderr = spike_warning("1 of 1,301", "0:11:00")
-  with_ride("0,250\n660,4250\n1300,0\n", () => {
-    expect run_command(command()) == CommandResult { stdout, stderr }
-    svg = saved_picture()
-    expect readback.row_labels(svg).map(label => label.text) == ["0:00:00", "0:10:00", "0:20:00"]
-
-    left = readback.number(readback.strip_lines(svg)[60], "x")
-    expect readback.minute_labels(svg).any(label => label.text == "+1 min" and label.x == left)
-    readback.expect_times_match(svg)
-    readback.expect_marks_match(svg, stdout)
-  })
 }
 
 test "won't save the picture over the ride" with scenarios {

@@ -1,4 +1,6 @@
 import tasks
+import server/scenarios { CommandResult, read_file, run_command, write_file }
+import ./runs { command, expect_printed, with_ride }
 
 fn powers(text: Str) -> List<Watts> { parse(text).power_by_second() }
 
@@ -186,5 +188,78 @@ test "a damaged file doesn't crash or hang the reader" (position: u16, new_byte:
   if new_byte is some(byte) { input[index] = byte } else { input.truncate(index) }
   tasks.isolated(limits: tasks.Limits { cpu: :total(1s) }, () => {
     _ = parse(input.utf8_lossy()) catch _ { return }
+  })
+}
+
+// The remaining tests run the whole command.
+
+test "reads a file with quoted notes, CR LF, a blank row and several time zones" with scenarios {
+  ride = [
+    "note, Watts ,hr,Timestamp",
+    `"flat, easy",200,120,2026-12-31T23:59:58Z`,
+    ",650,131,2026-12-31T23:59:59Z",
+    "",
+    `"the ""wall""",850.5,140,2027-01-01T01:00:00+01:00`,
+    ",750,152,2027-01-01T00:00:03Z",
+    ",100,155,2026-12-31T19:00:04-05:00",
+    "",
+  ].join("\r\n")
+  stdout = "Deepest dips:\n1. starts at 0:00:01, lowest 18,524 J (92%) at 0:00:05\n"
+  expect_printed(ride, command(), stdout)
+}
+
+test "rejects a bad ride, and names the line" with scenarios {
+  (ride, message) = each(
+    ("time,power\n5,200\n5,200\n", "line 3: the timestamp isn't later than the one before it"),
+    (
+      "secs,power\n\n7,200\n8,200\n8,210\n9,-5\n",
+      "line 5: the timestamp isn't later than the one before it",
+    ),
+    ("5,200\n6,-1\n", "line 2: the power is negative"),
+    ("0,200\n1,-0\n2,-0.0000001\n", "line 3: the power is negative"),
+    (
+      "time,power,note\n0,300,\n1,300,\"a\rb\"\n2,300,\n",
+      "line 3: a quoted cell runs past the end of its line",
+    ),
+    ("", "the ride file has no readings"),
+  )
+  with_ride(ride, () => {
+    expect run_command(command()) == CommandResult { exit_code: 1, stderr: "wprime: {message}\n" }
+    expect read_file("strip.svg") == "old"
+  })
+}
+
+test "two stray quotes don't hide the effort between them" with scenarios {
+  var ride = "time,power,note\n"
+  for second in 0..300 {
+    note = if second == 59 { `"hill` } else if second == 240 { `top"` } else { "" }
+    ride.add("{second},{if 60 <= second < 240 { 450 } else { 200 }},{note}\n")
+  }
+
+  stderr = "wprime: line 61: a quoted cell runs past the end of its line\n"
+  with_ride(ride, () => {
+    expect run_command(command()) == CommandResult { exit_code: 1, stderr }
+    expect read_file("strip.svg") == "old"
+  })
+}
+
+test "a reading after 21 days is rejected, and doesn't use up the memory" with scenarios {
+  ride = each(
+    "100,300\n101,300\n1814501,300\n",
+    "100,300\n101,300\n1814501,\n",
+    "time,power\n2027-01-07T09:30:00Z,300\n2028-01-07T09:30:01Z,300\n",
+    "0,200\n1,200\n1000000000000,200\n",
+  )
+  stderr = "wprime: line 3: the timestamp is more than 21 days after the first one\n"
+  with_ride(ride, () => {
+    expect run_command(command()) == CommandResult { exit_code: 1, stderr }
+    expect read_file("strip.svg") == "old"
+  })
+}
+
+test "a column that isn't read may be in another encoding" with scenarios {
+  with_ride("", () => {
+    write_file("ride.csv", concat(["time,power,", [0xb0], "C\n0,200,20\n"]))
+    expect run_command(command()).exit_code == 0
   })
 }
