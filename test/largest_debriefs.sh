@@ -1,5 +1,6 @@
 #!/bin/sh
-# Runs the built program, $PROGRAM, with --debrief on rides that have a row for each second of 21 days.
+# Checks that the built program, $PROGRAM, debriefs 21 days with the most dips, and with the most
+# work on empty.
 set -eu
 
 debrief() {

@@ -1,6 +1,6 @@
 #!/bin/sh
-# Runs the built program, $PROGRAM, on the most rows that it accepts: one for each second of 21 days.
-# Every other row has no power, which makes the most gaps too.
+# Checks that the built program, $PROGRAM, reads the most rows that it accepts: one for each second
+# of 21 days. Every other row has no power, which makes the most dropouts too.
 set -eu
 
 awk 'BEGIN { for (t = 0; t <= 1814400; t++) print t "," (t % 2 == 0 ? "" : t == 1814399 ? 450 : 0) }' > ride.csv

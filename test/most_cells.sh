@@ -1,5 +1,6 @@
 #!/bin/sh
-# Runs the built program, $PROGRAM, on the longest ride that it accepts, which is 21 days.
+# Checks that the built program, $PROGRAM, saves a cell for each second of the longest ride that it
+# accepts, which is 21 days.
 set -eu
 
 printf '0,350\n1814400,450\n' > ride.csv

@@ -1,5 +1,6 @@
 #!/bin/sh
-# Runs the built program, $PROGRAM, on ten days of intervals with a two-day gap in the middle.
+# Checks that the built program, $PROGRAM, draws ten days of intervals, and warns of the two-day gap
+# and the one spike in them.
 set -eu
 
 awk 'BEGIN {
