@@ -30,6 +30,8 @@ const power_names: List<Text> = ["power", "watts"]
 // Where a row's timestamp and power are, and how many cells it has.
 data Columns { timestamp: Size, power: Size, count: Size } where timestamp < count, power < count
 
+const columns_without_header = Columns { timestamp: 0, power: 1, count: 2 }
+
 // How a timestamp is written. A file keeps to one way, since 90 and a date are decades apart.
 type Notation = seconds | date_and_time
 
@@ -56,16 +58,9 @@ pub fn parse(text: Str) -> Ride {
 
   var rows = csv.reader(text, ','), parser = Parser {}
   spec var done = 0
-  while (rows.next() catch e {
-    fail ReadError.bad_line(rows.line, csv_problem(e, rows.line, text))
-  }) {
+  while next_row(edit rows, text) {
     invariant 0 <= done <= all.size and all[done..] == rows_left(rows)
     invariant parser.has_read(all, done)
-
-    // CSV allows this, but then two stray quotes would hide all of the readings between them.
-    if rows.row.any(cell => has_line_break(cell)) {
-      fail ReadError.bad_line(rows.line, :past_line_end)
-    }
 
     spec is_blank = rows.row.all(cell => cell.is_blank())
     prove if not is_blank {
@@ -80,19 +75,34 @@ pub fn parse(text: Str) -> Ride {
   parser.ride
 }
 
-fn has_line_break(cell: Str) -> Bool { cell.has('\n') or cell.has('\r') }
+// Moves on to the next row, if there is one, and rejects it unless it's CSV on one line. CSV allows
+// a line break in a quoted cell, but then two stray quotes would hide all the readings between
+// them.
+fn next_row(edit rows: csv.Reader, text: Str) -> Bool {
+  has_row = rows.next() catch error {
+    // A quote that's open at a line break only troubles the reader on a later line, or when the
+    // text runs out.
+    runs_past_line_end =
+      error.line > rows.line or (error.kind is :unclosed_quote and has_line_ending(text, rows.line))
+    fail ReadError.bad_line(rows.line, if runs_past_line_end { :past_line_end } else { :not_csv })
+  }
 
-// A quote that's open at the end of the row's first line only troubles the reader further on, or
-// when the text runs out.
-fn csv_problem(error: csv.ParseError, row_line: Size, text: Str) -> Problem {
-  is_open_at_break = error.kind is :unclosed_quote and row_line <= text.count("\n")
-  if is_open_at_break or error.line > row_line { :past_line_end } else { :not_csv }
+  if has_row and rows.row.any(cell => has_line_break(cell)) {
+    fail ReadError.bad_line(rows.line, :past_line_end)
+  }
+
+  has_row
 }
+
+// Every line has one, except perhaps the last. Lines count from 1.
+fn has_line_ending(text: Str, line: Size) -> Bool { line <= text.count("\n") }
+
+fn has_line_break(cell: Str) -> Bool { cell.has('\n') or cell.has('\r') }
 
 fn Parser.add_row(edit self, cells: [Text]) {
   spec is_blank = cells.all(cell => cell.is_blank())
   spec names_columns = old @header is none and (old @ride.readings).size == 0 and is_header(cells)
-  spec entry = entry_in(cells, old @header else Columns { timestamp: 0, power: 1, count: 2 })
+  spec entry = entry_in(cells, old @header else columns_without_header)
   claim if is_blank { succeeds and self == old self }
   claim if not is_blank and names_columns {
     succeeds == (named_columns(cells) is not none)
@@ -114,7 +124,7 @@ fn Parser.add_row(edit self, cells: [Text]) {
     return
   }
 
-  columns = @header else Columns { timestamp: 0, power: 1, count: 2 }
+  columns = @header else columns_without_header
   if cells.size != columns.count {
     fail if @header is none { Problem.not_two_cells } else { Problem.unlike_header }
   }

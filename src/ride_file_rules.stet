@@ -38,7 +38,8 @@ spec fn first_reading(rows: [Row]) -> Int {
   if has_header(rows) { 1 } else { 0 }
 }
 
-// This is none if the header doesn't name each of the two columns exactly once.
+// This is none if the header doesn't name each of the two columns exactly once. The columns of
+// a file with no header are written out, so that the proof also checks the code's constant.
 spec fn columns_of(rows: [Row]) -> Columns? {
   if not has_header(rows) { return Columns { timestamp: 0, power: 1, count: 2 } }
   named_columns(rows[0].cells)
