@@ -1,21 +1,17 @@
 // Finds where the reserve dipped, and picks the deepest dips.
+import ./falls { Fall, is_in_ride }
 import ./reserve { Capacity, Rider }
 import ./units { Joules }
 
 const reported_dips = 3
 
-// `start` is the first second of the fall, and `lowest_at` is the first second at the bottom. Both
-// count from the start of the ride.
-pub data Dip { start: Size, lowest_at: Size, lowest: Joules }
+// A dip is a fall as the coach is shown it. The two only differ at the ride's opening.
+pub type Dip = Fall
 
 // `rank` is the dip's place among all of the ride's dips, where 1 is the deepest.
 pub data RankedDip { rank: Size, dip: Dip }
 
 pub type Percent = Int where 1 <= it <= 100, "must be from 1 to 100"
-
-spec fn is_in_ride(dip: Dip, balances: [Joules]) -> Bool {
-  dip.start <= dip.lowest_at < balances.size and balances[dip.lowest_at] == dip.lowest
-}
 
 spec fn outranks(dip: Dip, other: Dip) -> Bool {
   dip.lowest < other.lowest or (dip.lowest == other.lowest and dip.lowest_at < other.start)
@@ -142,7 +138,7 @@ fn ranking(balances: [Joules], rider: Rider) -> List<Dip> {
 // The fall's lowest is a first second at or below critical power, and a later second ends lower.
 // The balance shows the power here: a harder second either lowers it or leaves it at zero, and no
 // later one could end below zero.
-spec fn is_lead_in(fall: Dip, balances: [Joules], rider: Rider) -> Bool {
+spec fn is_lead_in(fall: Fall, balances: [Joules], rider: Rider) -> Bool {
   fall.lowest_at == 0
     and fall.lowest >= rider.starting_balance()
     and any balance in balances { balance < fall.lowest }
@@ -163,16 +159,16 @@ spec fn is_after_highest(start: Size, end: Size, balances: [Joules], opening: Jo
 fn find_all(balances: [Joules], rider: Rider) -> List<Dip> {
   proved require every balance in balances { balance <= rider.capacity }
 
-  spec falls = find_falls(balances, rider.capacity)
-  claim if falls.first()?.start != 0 {
-    result == falls
-  } else if is_lead_in(falls[0], balances, rider) {
-    result == falls[1..]
+  spec found = falls.find(balances, rider.capacity)
+  claim if found.first()?.start != 0 {
+    result == found
+  } else if is_lead_in(found[0], balances, rider) {
+    result == found[1..]
   } else {
-    result.size == falls.size
-      and result[1..] == falls[1..]
-      and result[0] == Dip { ..falls[0], start: result[0].start }
-      and is_after_highest(result[0].start, falls[0].lowest_at, balances, rider.starting_balance())
+    result.size == found.size
+      and result[1..] == found[1..]
+      and result[0] == Dip { ..found[0], start: result[0].start }
+      and is_after_highest(result[0].start, found[0].lowest_at, balances, rider.starting_balance())
   }
 
   claim every dip in result {
@@ -190,7 +186,7 @@ fn find_all(balances: [Joules], rider: Rider) -> List<Dip> {
     }
   }
 
-  var dips = find_falls(balances, rider.capacity)
+  var dips = falls.find(balances, rider.capacity)
   first = dips.first() else return dips
   if first.start > 0 { return dips }
 
@@ -219,133 +215,4 @@ fn after_highest(balances: [Joules], opening: Joules) -> Size {
   }
 
   after
-}
-
-// Whether a move between two balances is at least a fifth of what's missing at the lower one.
-spec fn is_swing(low: Joules, high: Joules, capacity: Capacity) -> Bool {
-  low < high and 5 * (high.units - low.units) >= capacity.units - low.units
-}
-
-// A part-spent start counts as a fall from full. Otherwise the ride's lowest balance could be in no
-// dip.
-spec fn balance_before(second: Size, balances: [Joules], capacity: Capacity) -> Joules {
-  if 0 < second <= balances.size { balances[second - 1] } else { capacity }
-}
-
-// The dip swings down from the balance before it, never gets back there, and ends at its first
-// second at the bottom. It has no swing up on the way, which would make it two dips.
-spec fn is_one_fall(dip: Dip, balances: [Joules], capacity: Capacity) -> Bool {
-  peak = balance_before(dip.start, balances, capacity)
-  is_in_ride(dip, balances)
-    and is_swing(dip.lowest, peak, capacity)
-    and (every second in dip.start..dip.lowest_at { dip.lowest < balances[second] < peak })
-    and every later in dip.start..dip.lowest_at {
-      every earlier in dip.start..later {
-        not is_swing(balances[earlier], balances[later], capacity)
-      }
-    }
-}
-
-// From the dip's bottom until `end`, nothing is lower, and there's no swing down that was missed.
-spec fn recovers_until(dip: Dip, end: Size, balances: [Joules], capacity: Capacity) -> Bool {
-  dip.lowest_at < end <= balances.size
-    and (every second in dip.lowest_at..end { dip.lowest <= balances[second] })
-    and every later in dip.lowest_at..end {
-      every earlier in dip.lowest_at..later {
-        not is_swing(balances[later], balances[earlier], capacity)
-      }
-    }
-}
-
-// The balance swings up from the dip, and is at its highest since then just before `start`.
-spec fn peaks_before(dip: Dip, start: Size, balances: [Joules], capacity: Capacity) -> Bool {
-  peak = balance_before(start, balances, capacity)
-  recovers_until(dip, start, balances, capacity)
-    and is_swing(dip.lowest, peak, capacity)
-    and every second in dip.lowest_at..start { balances[second] <= peak }
-}
-
-// Returns every fall of the balance, in order, as if the reserve were full just before the ride.
-fn find_falls(balances: [Joules], capacity: Capacity) -> List<Dip> {
-  proved require every balance in balances { balance <= capacity }
-
-  // The reserve is full until the first dip, and from there on the ride is a fall and a recovery by
-  // turns. That leaves only one way to cut it up.
-  claim every second in 0..(result.first()?.start else balances.size) {
-    balances[second] == capacity
-  }
-
-  claim every dip in result { is_one_fall(dip, balances, capacity) }
-  claim every next in 1..result.size {
-    peaks_before(result[next - 1], result[next].start, balances, capacity)
-  }
-
-  claim if result.last() is some(dip) { recovers_until(dip, balances.size, balances, capacity) }
-
-  claim every later in 0..result.size {
-    every earlier in 0..later { result[earlier].lowest_at < result[later].start }
-  }
-
-  claim every second, balance in balances {
-    balance == capacity or any dip in result { dip.start <= second and dip.lowest <= balance }
-  }
-
-  var dips = List<Dip>(), is_in_dip = false
-
-  // The highest balance since the last dip, and the second after the latest time it was reached.
-  var peak: Joules = capacity, after_peak: Size = 0
-
-  for second, balance in balances {
-    // The peak is a real swing above the last dip, so any fall back to that depth is noticed.
-    invariant if not is_in_dip and peak != capacity {
-      dips.size > 0 and is_real_swing(dips[dips.size - 1].lowest, peak, capacity)
-    }
-
-    invariant every dip in dips {
-      dip.lowest_at < if is_in_dip { second } else { after_peak }
-    }
-
-    invariant every dip in dips { is_one_fall(dip, balances, capacity) }
-    invariant after_peak <= second and peak == balance_before(after_peak, balances, capacity)
-    invariant dips.size > 0 or (not is_in_dip and peak == capacity and after_peak == second)
-
-    // What's known of the seconds since the latest dip's bottom. In the dip, none has swung up from
-    // it. After the dip, none has swung down from the peak.
-    invariant if dips.last() is some(dip) {
-      if is_in_dip {
-        every at in dip.lowest_at..second {
-          dip.lowest <= balances[at] and not is_swing(dip.lowest, balances[at], capacity)
-        }
-      } else {
-        peaks_before(dip, after_peak, balances, capacity) and every at in after_peak..second {
-          balances[at] < peak and not is_swing(balances[at], peak, capacity)
-        }
-      }
-    }
-
-    if is_in_dip {
-      edit dip = dips[dips.size - 1]
-      if balance < dip.lowest {
-        dip = Dip { ..dip, lowest_at: second, lowest: balance }
-      } else if is_real_swing(dip.lowest, balance, capacity) {
-        is_in_dip = false
-        peak = balance
-        after_peak = second + 1
-      }
-    } else if balance >= peak {
-      peak = balance
-      after_peak = second + 1
-    } else if is_real_swing(balance, peak, capacity) {
-      dips.push(Dip { start: after_peak, lowest_at: second, lowest: balance })
-      is_in_dip = true
-    }
-  }
-
-  dips
-}
-
-// A rise or a fall only counts if it's at least a fifth of what's missing at its low end. Otherwise
-// every pause in the pedaling would split one effort into dips of nearly the same depth.
-fn is_real_swing(low: Joules, high: Joules, capacity: Capacity) -> Bool {
-  high - low >= (capacity - low).div(5, :ceiling)
 }

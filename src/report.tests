@@ -1,6 +1,7 @@
 // Compares the printed debrief with a slow model that's written from the owner's words. The model
 // is given the balances and their falls from full, and works out everything else a second at a
 // time.
+import ./falls { Fall }
 import ./reserve { Rider }
 import ./units { Amount, Watts }
 
@@ -58,7 +59,7 @@ fn model_row(rank: Int, start: Size, seconds: [Second], capacity: Int) -> Text {
 }
 
 // Only the dip that opens the ride can differ from its fall.
-fn model_dip(fall: Dip, seconds: [Second]) -> Dip? {
+fn model_dip(fall: Fall, seconds: [Second]) -> Dip? {
   if fall.start > 0 { return fall }
 
   opens_easy = seconds[0].power <= critical_watts * million
@@ -74,8 +75,7 @@ fn model_dip(fall: Dip, seconds: [Second]) -> Dip? {
 fn model_rows(powers: [Watts], capacity: Int, starting: Int?, percent: Int) -> List<Text> {
   balances = rider_with(capacity, starting).balances(powers)
   seconds = seconds_of(powers, capacity, starting)
-  falls = dips.below(balances, rider_with(capacity, none), 100)
-  all = falls.filter_map(ranked => model_dip(ranked.dip, seconds))
+  all = falls.find(balances, Amount.units(capacity)).filter_map(fall => model_dip(fall, seconds))
   listed = all.filter(dip => 100 * dip.lowest.units < percent * capacity)
   List.filled_by(listed.size, index => {
     dip = listed[index]
