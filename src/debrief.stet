@@ -1,5 +1,6 @@
 // Goes through a ride dip by dip, splitting each into an effort and the rest that follows it.
-import ./dips { Dip, Percent, RankedDip }
+import ./dips { Dip }
+import ./ranking { Percent, RankedDip }
 import ./reserve { Capacity, Rider }
 import ./shortfall
 import ./units { Joules, Watts, units_per_whole }
@@ -30,7 +31,7 @@ pub data Rest { seconds: Size, mean_watts: Int, to: Joules, half_seconds: Size? 
 spec fn Row.end(self) -> Int { @dip.start + @effort.seconds + (@rest?.seconds else 0) }
 
 pub fn analyze(powers: [Watts], rider: Rider, percent: Percent) -> Debrief {
-  spec below = dips.below(rider.balances(powers), rider, percent)
+  spec below = ranking.below(rider.balances(powers), rider, percent)
   claim result.percent == percent and result.rows.size == below.size
   claim every index, row in result.rows {
     row.rank == below[index].rank and row.dip == below[index].dip
@@ -64,7 +65,7 @@ pub fn analyze(powers: [Watts], rider: Rider, percent: Percent) -> Debrief {
   }
 
   balances = rider.balances(powers)
-  listed = dips.below(balances, rider, percent)
+  listed = ranking.below(balances, rider, percent)
   var rows = List<Row>()
   for index, ranked in listed {
     invariant rows.size == index

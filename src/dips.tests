@@ -1,10 +1,11 @@
+import ./ranking
 import ./units { Amount }
 
-const rider = Rider { critical_power: 250, capacity: 100 }
+pub const rider = Rider { critical_power: 250, capacity: 100 }
 
-// Each dip as (start, lowest_at, lowest), for a reserve of 100 J.
-fn dips_in(balances: [Joules], start: Joules? = none) -> List<(Int, Int, Joules)> {
-  deepest(balances.map(balance => min(balance, 100)), Rider { ..rider, start })
+// Each dip of the report as (start, lowest_at, lowest), for a reserve of 100 J.
+pub fn dips_in(balances: [Joules], start: Joules? = none) -> List<(Int, Int, Joules)> {
+  ranking.deepest(balances.map(balance => min(balance, 100)), Rider { ..rider, start })
     .map(dip => (dip.start, dip.lowest_at, dip.lowest))
 }
 
@@ -27,10 +28,6 @@ test "a wobble during recovery doesn't crowd out a real dip" {
   expect dips_in([0, 30, 29, 50, 48, 100, 70]) == [(0, 0, 0), (6, 6, 70)]
 }
 
-test "only the three deepest are kept, and ties go to the earlier" {
-  expect dips_in([70, 100, 0, 0, 100, 30, 100, 0, 100, 30]) == [(2, 2, 0), (7, 7, 0), (5, 5, 30)]
-}
-
 test "the opening dip starts after the last of its highest balances, counting the start" {
   expect dips_in([42, 45, 45, 30], start: 40) == [(3, 3, 30)]
   expect dips_in([35, 45, 41, 44, 30], start: 40) == [(2, 4, 30)]
@@ -50,28 +47,6 @@ test "an easy opening is no dip just if a later second ends lower" {
 
 test "an easy opening that's no dip leaves its place to the next deepest" {
   expect dips_in([41, 100, 70, 100, 30, 100, 80], start: 40) == [(4, 4, 30), (2, 2, 70), (6, 6, 80)]
-}
-
-// Each dip below the percentage as (rank, start), for a reserve of 100 J.
-fn ranks_below(balances: [Joules], percent: Percent) -> List<(Int, Int)> {
-  below(balances.map(balance => min(balance, 100)), rider, percent)
-    .map(ranked => (ranked.rank, ranked.dip.start))
-}
-
-test "every dip below a percentage is listed in time order, and ranked as in the report" {
-  balances: List<Joules> = [70, 100, 0, 0, 100, 30, 100, 0, 100, 30]
-  expect ranks_below(balances, 100) == [(5, 0), (1, 2), (3, 5), (2, 7), (4, 9)]
-  expect ranks_below(balances, 31) == [(1, 2), (3, 5), (2, 7), (4, 9)]
-  expect ranks_below(balances, 1) == [(1, 2), (2, 7)]
-}
-
-test "a dip to exactly the percentage isn't below it" {
-  expect ranks_below([60, 100, 59.999999], 60) == [(1, 2)]
-  expect ranks_below([100, 99.999999], 100) == [(1, 1)]
-
-  // Half of this capacity falls between two millionths.
-  tiny = Rider { ..rider, capacity: 0.000003 }
-  expect below([0.000001], tiny, 50).size == 1 and below([0.000002], tiny, 50).size == 0
 }
 
 type Level = Int where 0 <= it <= 100

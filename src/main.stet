@@ -3,9 +3,9 @@ import cli
 import io
 import ./coverage
 import ./debrief
-import ./dips { Percent }
 import ./picture
 import ./ramp
+import ./ranking { Percent }
 import ./report
 import ./reserve { Capacity, CriticalPower, Rider }
 import ./ride { Ride }
@@ -84,7 +84,7 @@ fn main() -> u8 {
         balances = rider.balances(ride.power_by_second())
         drawn_rider == rider
           and colors == ramp.cells(balances, rider.capacity)
-          and marked == dips.deepest(balances, rider)
+          and marked == ranking.deepest(balances, rider)
       }
     }
   }
@@ -184,7 +184,7 @@ fn main() -> u8 {
 
   balances = rider.balances(ride.power_by_second())
   cells = ramp.cells(balances, rider.capacity)
-  deepest = dips.deepest(balances, rider)
+  deepest = ranking.deepest(balances, rider)
 
   io.save_with(options.out.path(), add => picture.draw(cells, deepest, rider, add)) catch e {
     return report_unsaved_picture(e)

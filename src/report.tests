@@ -2,6 +2,7 @@
 // is given the balances and their falls from full, and works out everything else a second at a
 // time.
 import ./falls { Fall }
+import ./ranking
 import ./reserve { Rider }
 import ./units { Amount, Watts }
 
@@ -98,7 +99,7 @@ table watts_at(pace: Pace) -> Watts {
   :sprint   => 650.25
 }
 
-fn expect_model(stretches: Stretches, capacity: Int, starting: Int?, percent: dips.Percent) {
+fn expect_model(stretches: Stretches, capacity: Int, starting: Int?, percent: ranking.Percent) {
   powers = stretches.flat_map(((pace, length)) => List.filled(length, watts_at(pace)))
   rider = rider_with(capacity, starting)
   text = debrief_text(debrief.analyze(powers, rider, percent), rider.capacity)
@@ -134,7 +135,7 @@ fn expect_model(stretches: Stretches, capacity: Int, starting: Int?, percent: di
 test "the debrief agrees with the model" (
   stretches: Stretches,
   half_joules: HalfJoules,
-  percent: dips.Percent,
+  percent: ranking.Percent,
 ) {
   expect_model(stretches, half_joules * million / 2, none, percent)
 }
@@ -145,7 +146,7 @@ test "the debrief agrees with the model from any start" (
   stretches: Stretches,
   half_joules: HalfJoules,
   tenths_full: Tenths,
-  percent: dips.Percent,
+  percent: ranking.Percent,
 ) {
   capacity = half_joules * million / 2
   expect_model(stretches, capacity, capacity * tenths_full / 10, percent)

@@ -1,0 +1,127 @@
+// Ranks a ride's dips, and picks those for the report and for the debrief.
+import ./dips { Dip, opens_hard }
+import ./falls { is_in_ride }
+import ./reserve { Capacity, Rider }
+import ./units { Joules }
+
+const reported_dips = 3
+
+// `rank` is the dip's place among all of the ride's dips, where 1 is the deepest.
+pub data RankedDip { rank: Size, dip: Dip }
+
+pub type Percent = Int where 1 <= it <= 100, "must be from 1 to 100"
+
+spec fn outranks(dip: Dip, other: Dip) -> Bool {
+  dip.lowest < other.lowest or (dip.lowest == other.lowest and dip.lowest_at < other.start)
+}
+
+// Returns up to three dips, deepest first. Of two that are equally deep, the earlier comes first.
+pub fn deepest(balances: [Joules], rider: Rider) -> List<Dip> {
+  proved require every balance in balances { balance <= rider.capacity }
+
+  spec all = dips.find(balances, rider)
+  claim result.size == min(all.size, 3)
+  claim result == by_depth(balances, rider)[..result.size]
+  claim every dip in result { all.has(dip) and is_in_ride(dip, balances) }
+  claim every dip in result {
+    result.count(each => each == dip) <= all.count(each => each == dip)
+  }
+
+  claim every rank in 1..result.size { outranks(result[rank - 1], result[rank]) }
+  claim every dip in all {
+    result.has(dip) or every shown in result { outranks(shown, dip) }
+  }
+
+  // However the ride is cut into dips, the coach sees its worst moment.
+  claim every balance in balances {
+    if balance < rider.capacity { result.size > 0 and result[0].lowest <= balance }
+  }
+
+  var ranked = by_depth(balances, rider)
+  prove every dip in ranked {
+    ranked.count(each => each == dip) == all.count(each => each == dip)
+  }
+
+  ranked.truncate(reported_dips)
+  ranked
+}
+
+spec fn is_below(dip: Dip, capacity: Capacity, percent: Percent) -> Bool {
+  100 * dip.lowest.units < percent * capacity.units
+}
+
+// Returns the dips whose lowest balance is strictly below `percent` of the capacity, in the order
+// that they happened.
+pub fn below(balances: [Joules], rider: Rider, percent: Percent) -> List<RankedDip> {
+  proved require every balance in balances { balance <= rider.capacity }
+
+  // Every dip that's deep enough is listed once, and nothing else is.
+  spec all = dips.find(balances, rider)
+  claim every listed in result {
+    all.has(listed.dip)
+      and is_below(listed.dip, rider.capacity, percent)
+      and is_in_ride(listed.dip, balances)
+      and opens_hard(listed.dip, balances, rider)
+  }
+
+  claim every dip in all {
+    if is_below(dip, rider.capacity, percent) {
+      any listed in result { listed.dip == dip }
+    }
+  }
+
+  claim every later in 0..result.size {
+    every earlier in 0..later { result[earlier].dip.lowest_at < result[later].dip.start }
+  }
+
+  // A rank is the dip's place among them all, so it's the report's if the dip is in the report.
+  claim every listed in result { by_depth(balances, rider).get(listed.rank - 1) == listed.dip }
+
+  claim every listed in result {
+    every index, shown in deepest(balances, rider) {
+      (listed.rank == index + 1) == (listed.dip == shown)
+    }
+  }
+
+  // However the ride is cut into dips, the list starts no later than its first empty second.
+  claim every second, balance in balances {
+    if balance == 0 { result.size > 0 and result[0].dip.start <= second }
+  }
+
+  ranked = by_depth(balances, rider)
+  var found = List<RankedDip>()
+  for index, dip in ranked {
+    invariant every listed in found { listed.rank <= index }
+    invariant every listed in found { ranked.get(listed.rank - 1) == listed.dip }
+    invariant every at in 0..index {
+      if is_below(ranked[at], rider.capacity, percent) {
+        any listed in found { listed.rank == at + 1 }
+      }
+    }
+
+    if 100 * i128(dip.lowest.units) < percent * i128(rider.capacity.units) {
+      found.push(RankedDip { rank: index + 1, dip })
+    }
+  }
+
+  found.sort_by(listed => listed.dip.start)
+  prove every later in 0..found.size {
+    every earlier in 0..later { found[earlier].rank != found[later].rank }
+  }
+
+  found
+}
+
+// Returns every dip, deepest first.
+fn by_depth(balances: [Joules], rider: Rider) -> List<Dip> {
+  proved require every balance in balances { balance <= rider.capacity }
+
+  claim is_permutation(result, dips.find(balances, rider))
+  claim every later in 0..result.size {
+    every earlier in 0..later { outranks(result[earlier], result[later]) }
+  }
+
+  var ranked = dips.find(balances, rider)
+  ranked.sort_by(dip => (dip.lowest, dip.start))
+  ranked
+}
