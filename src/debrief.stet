@@ -1,8 +1,9 @@
 // Goes through a ride dip by dip, splitting each into an effort and the rest that follows it.
 import ./dips { Dip }
 import ./ranking { Percent, RankedDip }
-import ./reserve { Capacity, Rider }
+import ./reserve { Capacity }
 import ./shortfall
+import ./timeline { Timeline }
 import ./units { Joules, Watts, units_per_whole }
 
 // The totals cover the whole ride, whatever the percentage is.
@@ -30,8 +31,10 @@ pub data Rest { seconds: Size, mean_watts: Int, to: Joules, half_seconds: Size? 
 // The second after the row's last.
 spec fn Row.end(self) -> Int { @dip.start + @effort.seconds + (@rest?.seconds else 0) }
 
-pub fn analyze(powers: [Watts], rider: Rider, percent: Percent) -> Debrief {
-  spec below = ranking.below(rider.balances(powers), rider, percent)
+pub fn analyze(timeline: Timeline, percent: Percent) -> Debrief {
+  spec powers = timeline.powers
+  spec rider = timeline.rider
+  spec below = ranking.below(timeline.balances, rider, percent)
   claim result.percent == percent and result.rows.size == below.size
   claim every index, row in result.rows {
     row.rank == below[index].rank and row.dip == below[index].dip
@@ -50,13 +53,13 @@ pub fn analyze(powers: [Watts], rider: Rider, percent: Percent) -> Debrief {
   claim every row in result.rows {
     powers[row.dip.start] > rider.critical_power
       or (row.dip.lowest_at == 0
-        and every balance in rider.balances(powers) { row.dip.lowest <= balance })
+        and every balance in timeline.balances { row.dip.lowest <= balance })
   }
 
-  claim result.empty_seconds == rider.balances(powers).count(balance => balance == 0)
+  claim result.empty_seconds == timeline.balances.count(balance => balance == 0)
   claim result.rows.sum(row => row.empty_seconds) == result.empty_seconds
 
-  claim result.joules_on_empty == shortfall.work_on_empty(powers, rider)
+  claim result.joules_on_empty == shortfall.work_on_empty(timeline)
   spec fitting = shortfall.capacity_that_fits(powers, rider)
   claim match result.fit {
     :not_needed => result.joules_on_empty == 0
@@ -64,8 +67,8 @@ pub fn analyze(powers: [Watts], rider: Rider, percent: Percent) -> Debrief {
     :out_of_range => result.joules_on_empty > 0 and fitting is none
   }
 
-  balances = rider.balances(powers)
-  listed = ranking.below(balances, rider, percent)
+  balances = timeline.balances
+  listed = ranking.below(balances, timeline.rider, percent)
   var rows = List<Row>()
   for index, ranked in listed {
     invariant rows.size == index
@@ -82,13 +85,13 @@ pub fn analyze(powers: [Watts], rider: Rider, percent: Percent) -> Debrief {
       )
 
     end = listed.get(index + 1)?.dip.start else balances.size
-    rows.push(row_until(end, ranked, powers, balances, rider))
+    rows.push(row_until(end, ranked, timeline))
   }
 
-  joules_on_empty = shortfall.work_on_empty(powers, rider)
+  joules_on_empty = shortfall.work_on_empty(timeline)
   fit: Fit = if joules_on_empty == 0 {
     :not_needed
-  } else if shortfall.capacity_that_fits(powers, rider) is some(joules) {
+  } else if shortfall.capacity_that_fits(timeline.powers, timeline.rider) is some(joules) {
     :joules(joules)
   } else {
     :out_of_range
@@ -98,25 +101,22 @@ pub fn analyze(powers: [Watts], rider: Rider, percent: Percent) -> Debrief {
 }
 
 // Returns the row for the seconds from the dip's start until `end`.
-fn row_until(
-  end: Size,
-  ranked: RankedDip,
-  powers: [Watts],
-  balances: [Joules],
-  rider: Rider,
-) -> Row {
-  require ranked.dip.start < end <= balances.size, powers.size == balances.size
+fn row_until(end: Size, ranked: RankedDip, timeline: Timeline) -> Row {
+  require ranked.dip.start < end <= timeline.balances.size
 
   claim result.rank == ranked.rank and result.dip == ranked.dip
   claim result.effort.seconds > 0 and result.end() == end
-  claim if ranked.dip.start == 0 { result.effort.from == rider.starting_balance() }
-  claim result.empty_seconds == balances[ranked.dip.start..end].count(balance => balance == 0)
+  claim if ranked.dip.start == 0 { result.effort.from == timeline.rider.starting_balance() }
+  claim result.empty_seconds
+    == timeline.balances[ranked.dip.start..end].count(balance => balance == 0)
 
   // The effort runs through the row's last second at the lowest balance.
   spec effort_end = ranked.dip.start + result.effort.seconds
-  claim balances[effort_end - 1] == ranked.dip.lowest
-  claim every second in effort_end..end { balances[second] != ranked.dip.lowest }
+  claim timeline.balances[effort_end - 1] == ranked.dip.lowest
+  claim every second in effort_end..end { timeline.balances[second] != ranked.dip.lowest }
 
+  powers = timeline.powers
+  balances = timeline.balances
   (start, lowest) = (ranked.dip.start, ranked.dip.lowest)
   last_at_lowest = balances[start..end].find_last_where(balance => balance == lowest)
     else panic("a dip reaches its lowest balance before the next one starts")
@@ -125,10 +125,11 @@ fn row_until(
   effort = Effort {
     seconds: rest_start - start,
     mean_watts: mean_watts(powers[start..rest_start]),
-    from: if start == 0 { rider.starting_balance() } else { balances[start - 1] },
+    from: timeline.balance_before(start),
   }
 
-  rest = rest_after(lowest, powers[rest_start..end], balances[rest_start..end], rider.capacity)
+  capacity = timeline.rider.capacity
+  rest = rest_after(lowest, powers[rest_start..end], balances[rest_start..end], capacity)
   empty_seconds = count_empty(balances[start..end])
   Row { rank: ranked.rank, dip: ranked.dip, effort, rest, empty_seconds }
 }

@@ -1,11 +1,14 @@
 import server/scenarios { CommandResult, read_file, run_command, write_file }
+import ./reserve { Rider }
 import ./runs { command, expect_printed, with_ride }
 import ./sample_rides { intervals, ride_of, rows }
 import ./warnings { spike_warning }
 
 const rider = Rider { critical_power: 250, capacity: 1000 }
 
-fn rows_of(powers: [Watts], percent: Percent) -> List<Row> { analyze(powers, rider, percent).rows }
+fn rows_of(powers: [Watts], percent: Percent, start: Joules? = none) -> List<Row> {
+  analyze(Timeline(powers, Rider { ..rider, start }), percent).rows
+}
 
 test "an effort runs through its last second at the lowest, even past a small recovery" {
   [row] = rows_of([0, 1250, 250, 200, 1250, 0, 0], 50) else panic("expected one row")
@@ -20,20 +23,18 @@ test "a rest includes unlisted dips, and its highest balance needn't be its last
 }
 
 test "a row that opens the ride is from the starting balance, even if it only refills" {
-  [row] = analyze([each(300, 250, 0)], Rider { ..rider, start: 200 }, 50).rows
-    else panic("expected one row")
+  [row] = rows_of([each(300, 250, 0)], 50, start: 200) else panic("expected one row")
   expect row.dip.start == 0 and row.effort.from == 200
 }
 
 test "the time on an empty start has its row" {
-  [row] = analyze([250, 250, 0], Rider { ..rider, start: 0 }, 1).rows else panic("expected one row")
+  [row] = rows_of([250, 250, 0], 1, start: 0) else panic("expected one row")
   expect row.dip == Dip { start: 0, lowest_at: 0, lowest: 0 } and row.empty_seconds == 2
 }
 
 test "an effort after a part-spent start has the only row, whether or not a fifth is won back first" {
-  spent = Rider { ..rider, start: 500 }
-  expect analyze([200, 650], spent, 100).rows.map(row => row.dip.start) == [1]
-  expect analyze([200, 0, 650], spent, 100).rows.map(row => row.dip.start) == [2]
+  expect rows_of([200, 650], 100, start: 500).map(row => row.dip.start) == [1]
+  expect rows_of([200, 0, 650], 100, start: 500).map(row => row.dip.start) == [2]
 }
 
 test "exactly half of what was missing counts as half, and a millionth less doesn't" {

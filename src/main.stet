@@ -11,7 +11,8 @@ import ./reserve { Capacity, CriticalPower, Rider }
 import ./ride { Ride }
 import ./ride_file { ReadError }
 import ./spikes
-import ./units { Joules }
+import ./timeline { Timeline }
+import ./units { Joules, Watts }
 
 // Paints a ride's anaerobic reserve (W′) second by second, and prints its three deepest dips.
 data Options {
@@ -101,7 +102,8 @@ fn main() -> u8 {
     any cli.read<Options>(_, _, _, _, _) returned options {
       any ride_file.parse(_) returned ride {
         options.debrief is some(percent)
-          and session == debrief.analyze(ride.power_by_second(), rider_in(options), percent)
+          and session
+            == debrief.analyze(Timeline(ride.power_by_second(), rider_in(options)), percent)
           and capacity == options.capacity
       }
     }
@@ -172,9 +174,10 @@ fn main() -> u8 {
 
   // Other encodings only matter in columns that aren't read, such as a header's °C.
   ride = ride_file.parse(contents.utf8_lossy()) catch e { return report_bad_ride(e) }
+  powers = ride.power_by_second()
   warn_of_long_gaps(ride)
   warn_if_sparse(ride)
-  warn_of_spikes(ride)
+  warn_of_spikes(ride, powers)
 
   rider = Rider {
     critical_power: options.critical_power,
@@ -182,9 +185,9 @@ fn main() -> u8 {
     start: options.start,
   }
 
-  balances = rider.balances(ride.power_by_second())
-  cells = ramp.cells(balances, rider.capacity)
-  deepest = ranking.deepest(balances, rider)
+  timeline = Timeline(powers, rider)
+  cells = ramp.cells(timeline.balances, rider.capacity)
+  deepest = ranking.deepest(timeline.balances, rider)
 
   io.save_with(options.out.path(), add => picture.draw(cells, deepest, rider, add)) catch e {
     return report_unsaved_picture(e)
@@ -192,7 +195,7 @@ fn main() -> u8 {
 
   var text = report.dips_text(deepest, rider.capacity)
   if options.debrief is some(percent) {
-    session = debrief.analyze(ride.power_by_second(), rider, percent)
+    session = debrief.analyze(timeline, percent)
     text.add(report.debrief_text(session, rider.capacity))
   }
 
@@ -240,8 +243,8 @@ fn warn_if_sparse(ride: Ride) {
 }
 
 // The readings are still used as written, since only the coach can tell what they should have been.
-fn warn_of_spikes(ride: Ride) {
-  require ride.readings.size > 0
+fn warn_of_spikes(ride: Ride, powers: [Watts]) {
+  proved require ride.readings.size > 0 and powers == ride.power_by_second()
 
   claim io.print_error.calls.size
     == Int(any reading in ride.readings { (reading.power else 0) > 3000 })
@@ -250,7 +253,5 @@ fn warn_of_spikes(ride: Ride) {
     spikes.find(ride.power_by_second()) is some(found) and text == report.spike_warning(found)
   }
 
-  if spikes.find(ride.power_by_second()) is some(found) {
-    io.print_error(report.spike_warning(found))
-  }
+  if spikes.find(powers) is some(found) { io.print_error(report.spike_warning(found)) }
 }

@@ -4,6 +4,7 @@
 import ./falls { Fall }
 import ./ranking
 import ./reserve { Rider }
+import ./timeline { Timeline }
 import ./units { Amount, Watts }
 
 const critical_watts = 250
@@ -102,7 +103,7 @@ table watts_at(pace: Pace) -> Watts {
 fn expect_model(stretches: Stretches, capacity: Int, starting: Int?, percent: ranking.Percent) {
   powers = stretches.flat_map(((pace, length)) => List.filled(length, watts_at(pace)))
   rider = rider_with(capacity, starting)
-  text = debrief_text(debrief.analyze(powers, rider, percent), rider.capacity)
+  text = debrief_text(debrief.analyze(Timeline(powers, rider), percent), rider.capacity)
   lines = text.lines().map(line => "{line}")
 
   rows = model_rows(powers, capacity, starting, percent)

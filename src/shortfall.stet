@@ -1,6 +1,7 @@
 // The work that a ride asked of an empty reserve, which shows that the capacity or the start is too
 // low.
 import ./reserve { Rider }
+import ./timeline { Timeline }
 import ./units { Amount, Joules, Watts, units_per_whole }
 
 // The largest whole number that `--capacity` accepts.
@@ -17,15 +18,15 @@ spec fn uncovered_before(end: Int, powers: [Watts], balances: [Joules], rider: R
 
 // Returns the joules above critical power that the reserve couldn't cover, rounded up. A long ride
 // at the largest powers adds up to more than an Int holds.
-pub fn work_on_empty(powers: [Watts], rider: Rider) -> i128 {
-  spec exact = uncovered_before(powers.size, powers, rider.balances(powers), rider)
+pub fn work_on_empty(timeline: Timeline) -> i128 {
+  spec exact =
+    uncovered_before(timeline.powers.size, timeline.powers, timeline.balances, timeline.rider)
   claim (result - 1) * 1_000_000 < exact <= result * 1_000_000
 
-  balances = rider.balances(powers)
   var uncovered: i128 = 0
-  for second, power in powers {
-    before = if second == 0 { rider.starting_balance() } else { balances[second - 1] }
-    excess = power - rider.critical_power
+  for second, power in timeline.powers {
+    before = timeline.balance_before(second)
+    excess = power - timeline.rider.critical_power
     if excess > before { uncovered += (excess - before).units }
   }
 
@@ -38,8 +39,10 @@ spec fn is_accepted(joules: Int, start: Joules?) -> Bool {
 }
 
 spec fn is_enough(joules: Int, powers: [Watts], rider: Rider) -> Bool {
-  is_accepted(joules, rider.start)
-    and work_on_empty(powers, Rider { ..rider, capacity: Amount.units(joules * 1_000_000) }) == 0
+  if not is_accepted(joules, rider.start) { return false }
+
+  capacity = Amount.units(joules * 1_000_000)
+  work_on_empty(Timeline(powers, Rider { ..rider, capacity })) == 0
 }
 
 // Returns the smallest capacity, in whole joules, that leaves no work on empty at the rider's
@@ -70,5 +73,5 @@ pub fn capacity_that_fits(powers: [Watts], rider: Rider) -> Int? {
 fn fits(joules: WholeCapacity, powers: [Watts], rider: Rider) -> Bool {
   capacity = Amount.units(joules * units_per_whole)
   if rider.start is some(start) and start > capacity { return false }
-  work_on_empty(powers, Rider { ..rider, capacity }) == 0
+  work_on_empty(Timeline(powers, Rider { ..rider, capacity })) == 0
 }

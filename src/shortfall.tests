@@ -1,26 +1,28 @@
 const rider = Rider { critical_power: 250, capacity: 1000 }
 
+fn work_of(powers: [Watts], someone: Rider) -> i128 { work_on_empty(Timeline(powers, someone)) }
+
 test "only the excess that the balance can't cover is work on empty" {
-  expect work_on_empty([1250, 250], rider) == 0
-  expect work_on_empty([1350], rider) == 100
-  expect work_on_empty([850, 850, 300], rider) == 250
+  expect work_of([1250, 250], rider) == 0
+  expect work_of([1350], rider) == 100
+  expect work_of([850, 850, 300], rider) == 250
 }
 
 test "the sum is rounded up, and not each second" {
-  expect work_on_empty([1250.000001], rider) == 1
-  expect work_on_empty([1250.25, 250.25, 250.5], rider) == 1
-  expect work_on_empty([1250.25, 250.25, 250.500001], rider) == 2
+  expect work_of([1250.000001], rider) == 1
+  expect work_of([1250.25, 250.25, 250.5], rider) == 1
+  expect work_of([1250.25, 250.25, 250.500001], rider) == 2
 }
 
 test "work on empty leaves no debt" {
   // A second at rest wins back 221.2 J, however much was asked of the reserve before it.
-  expect work_on_empty([6250, 0, 471], rider) == 5000
+  expect work_of([6250, 0, 471], rider) == 5000
 }
 
 test "the first second can only draw on the starting balance" {
-  expect work_on_empty([650], Rider { ..rider, start: 400 }) == 0
-  expect work_on_empty([750, 300], Rider { ..rider, start: 400 }) == 150
-  expect work_on_empty([350], Rider { ..rider, start: 0 }) == 100
+  expect work_of([650], Rider { ..rider, start: 400 }) == 0
+  expect work_of([750, 300], Rider { ..rider, start: 400 }) == 150
+  expect work_of([350], Rider { ..rider, start: 0 }) == 100
 }
 
 test "a capacity that's used up exactly fits, and a millionth more takes another joule" {
@@ -56,10 +58,8 @@ type SmallPower = Amount where 0 <= it <= 20
 test "it's the capacity that trying each in turn finds first" (powers: List<SmallPower>) {
   ride: List<Watts> = powers.map(power => power)
   var joules = 1
-  while work_on_empty(ride, Rider {
-    critical_power: 10,
-    capacity: Amount.units(joules * 1_000_000),
-  }) > 0 {
+  while work_of(ride, Rider { critical_power: 10, capacity: Amount.units(joules * 1_000_000) })
+      > 0 {
     joules += 1
   }
 
@@ -71,7 +71,7 @@ test "from a start too, no capacity before it fits" (powers: List<SmallPower>, s
   spent = Rider { critical_power: 10, capacity: 20, start }
   first = List.filled_by(500, index => index + 1).first_where(joules => {
     capacity = Amount.units(joules * 1_000_000)
-    start <= capacity and work_on_empty(ride, Rider { ..spent, capacity }) == 0
+    start <= capacity and work_of(ride, Rider { ..spent, capacity }) == 0
   })
 
   // A start that's barely enough can take billions of joules, which are too many to try in turn.
