@@ -34,7 +34,7 @@ spec fn Row.end(self) -> Int { @dip.start + @effort.seconds + (@rest?.seconds el
 pub fn analyze(timeline: Timeline, percent: Percent) -> Debrief {
   spec powers = timeline.powers
   spec rider = timeline.rider
-  spec below = ranking.below(timeline.balances, rider, percent)
+  spec below = ranking.below(timeline, percent)
   claim result.percent == percent and result.rows.size == below.size
   claim every index, row in result.rows {
     row.rank == below[index].rank and row.dip == below[index].dip
@@ -68,7 +68,7 @@ pub fn analyze(timeline: Timeline, percent: Percent) -> Debrief {
   }
 
   balances = timeline.balances
-  listed = ranking.below(balances, timeline.rider, percent)
+  listed = ranking.below(timeline, percent)
   var rows = List<Row>()
   for index, ranked in listed {
     invariant rows.size == index

@@ -1,12 +1,40 @@
 import ./ranking
-import ./units { Amount }
+import ./reserve { Rider }
+import ./units { Amount, Watts }
 
-pub const rider = Rider { critical_power: 250, capacity: 100 }
+// A second at rest refills this rider completely, so any balance can follow any other.
+pub const rider = Rider { critical_power: 5000, capacity: 100 }
+
+// The powers that leave the rider with just these balances.
+pub fn powers_for(balances: [Joules], someone: Rider) -> List<Watts> {
+  powers = List.filled_by(balances.size, second => {
+    before = balances.get(second - 1) else someone.starting_balance()
+    power_to_reach(balances[second], Rider { ..someone, start: before })
+  })
+
+  expect someone.balances(powers) == balances
+  powers
+}
+
+fn power_to_reach(balance: Joules, someone: Rider) -> Watts {
+  before = someone.starting_balance()
+  if balance <= before { return someone.critical_power + (before - balance) }
+
+  var easy_enough = 0, too_hard = someone.critical_power.units
+  while too_hard - easy_enough > 1 {
+    guess = (easy_enough + too_hard) / 2
+    reached = someone.balances([Amount.units(guess)])[0]
+    if reached >= balance { easy_enough = guess } else { too_hard = guess }
+  }
+
+  Amount.units(easy_enough)
+}
 
 // Each dip of the report as (start, lowest_at, lowest), for a reserve of 100 J.
 pub fn dips_in(balances: [Joules], start: Joules? = none) -> List<(Int, Int, Joules)> {
-  ranking.deepest(balances.map(balance => min(balance, 100)), Rider { ..rider, start })
-    .map(dip => (dip.start, dip.lowest_at, dip.lowest))
+  someone = Rider { ..rider, start }
+  powers = powers_for(balances, someone)
+  ranking.deepest(Timeline(powers, someone)).map(dip => (dip.start, dip.lowest_at, dip.lowest))
 }
 
 test "a reserve that stays full has no dips" { expect dips_in([100, 100]) == [] }

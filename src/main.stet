@@ -82,10 +82,10 @@ fn main() -> u8 {
     any cli.read<Options>(_, _, _, _, _) returned options {
       any ride_file.parse(_) returned ride {
         rider = rider_in(options)
-        balances = rider.balances(ride.power_by_second())
+        powers = ride.power_by_second()
         drawn_rider == rider
-          and colors == ramp.cells(balances, rider.capacity)
-          and marked == ranking.deepest(balances, rider)
+          and colors == ramp.cells(rider.balances(powers), rider.capacity)
+          and marked == ranking.deepest(Timeline(powers, rider))
       }
     }
   }
@@ -187,7 +187,7 @@ fn main() -> u8 {
 
   timeline = Timeline(powers, rider)
   cells = ramp.cells(timeline.balances, rider.capacity)
-  deepest = ranking.deepest(timeline.balances, rider)
+  deepest = ranking.deepest(timeline)
 
   io.save_with(options.out.path(), add => picture.draw(cells, deepest, rider, add)) catch e {
     return report_unsaved_picture(e)

@@ -2,6 +2,7 @@ import server/scenarios { CommandResult, run_command }
 import ./ranking
 import ./readback { number, strip_lines }
 import ./runs { command, saved_picture, with_ride }
+import ./timeline { Timeline }
 import ./units { Watts }
 import ./warnings { spike_warning }
 
@@ -85,7 +86,7 @@ test "the marks and captions agree with the report" (efforts: Efforts, last: Sec
   }
 
   rider = Rider { critical_power: 250, capacity: 20_000 }
-  deepest = ranking.deepest(rider.balances(powers), rider)
+  deepest = ranking.deepest(Timeline(powers, rider))
   svg = svg_of(numbered(powers.size), deepest)
   readback.expect_marks_match(svg, report.dips_text(deepest, rider.capacity))
 }

@@ -1,8 +1,8 @@
 // Ranks a ride's dips, and picks those for the report and for the debrief.
 import ./dips { Dip, opens_hard }
 import ./falls { is_in_ride }
-import ./reserve { Capacity, Rider }
-import ./units { Joules }
+import ./reserve { Capacity }
+import ./timeline { Timeline }
 
 const reported_dips = 3
 
@@ -16,13 +16,11 @@ spec fn outranks(dip: Dip, other: Dip) -> Bool {
 }
 
 // Returns up to three dips, deepest first. Of two that are equally deep, the earlier comes first.
-pub fn deepest(balances: [Joules], rider: Rider) -> List<Dip> {
-  proved require every balance in balances { balance <= rider.capacity }
-
-  spec all = dips.find(balances, rider)
+pub fn deepest(timeline: Timeline) -> List<Dip> {
+  spec all = dips.find(timeline)
   claim result.size == min(all.size, 3)
-  claim result == by_depth(balances, rider)[..result.size]
-  claim every dip in result { all.has(dip) and is_in_ride(dip, balances) }
+  claim result == by_depth(timeline)[..result.size]
+  claim every dip in result { all.has(dip) and is_in_ride(dip, timeline.balances) }
   claim every dip in result {
     result.count(each => each == dip) <= all.count(each => each == dip)
   }
@@ -33,11 +31,11 @@ pub fn deepest(balances: [Joules], rider: Rider) -> List<Dip> {
   }
 
   // However the ride is cut into dips, the coach sees its worst moment.
-  claim every balance in balances {
-    if balance < rider.capacity { result.size > 0 and result[0].lowest <= balance }
+  claim every balance in timeline.balances {
+    if balance < timeline.rider.capacity { result.size > 0 and result[0].lowest <= balance }
   }
 
-  var ranked = by_depth(balances, rider)
+  var ranked = by_depth(timeline)
   prove every dip in ranked {
     ranked.count(each => each == dip) == all.count(each => each == dip)
   }
@@ -52,20 +50,18 @@ spec fn is_below(dip: Dip, capacity: Capacity, percent: Percent) -> Bool {
 
 // Returns the dips whose lowest balance is strictly below `percent` of the capacity, in the order
 // that they happened.
-pub fn below(balances: [Joules], rider: Rider, percent: Percent) -> List<RankedDip> {
-  proved require every balance in balances { balance <= rider.capacity }
-
+pub fn below(timeline: Timeline, percent: Percent) -> List<RankedDip> {
   // Every dip that's deep enough is listed once, and nothing else is.
-  spec all = dips.find(balances, rider)
+  spec all = dips.find(timeline)
   claim every listed in result {
     all.has(listed.dip)
-      and is_below(listed.dip, rider.capacity, percent)
-      and is_in_ride(listed.dip, balances)
-      and opens_hard(listed.dip, balances, rider)
+      and is_below(listed.dip, timeline.rider.capacity, percent)
+      and is_in_ride(listed.dip, timeline.balances)
+      and opens_hard(listed.dip, timeline)
   }
 
   claim every dip in all {
-    if is_below(dip, rider.capacity, percent) {
+    if is_below(dip, timeline.rider.capacity, percent) {
       any listed in result { listed.dip == dip }
     }
   }
@@ -75,31 +71,29 @@ pub fn below(balances: [Joules], rider: Rider, percent: Percent) -> List<RankedD
   }
 
   // A rank is the dip's place among them all, so it's the report's if the dip is in the report.
-  claim every listed in result { by_depth(balances, rider).get(listed.rank - 1) == listed.dip }
+  claim every listed in result { by_depth(timeline).get(listed.rank - 1) == listed.dip }
 
   claim every listed in result {
-    every index, shown in deepest(balances, rider) {
-      (listed.rank == index + 1) == (listed.dip == shown)
-    }
+    every index, shown in deepest(timeline) { (listed.rank == index + 1) == (listed.dip == shown) }
   }
 
   // However the ride is cut into dips, the list starts no later than its first empty second.
-  claim every second, balance in balances {
+  claim every second, balance in timeline.balances {
     if balance == 0 { result.size > 0 and result[0].dip.start <= second }
   }
 
-  ranked = by_depth(balances, rider)
+  ranked = by_depth(timeline)
   var found = List<RankedDip>()
   for index, dip in ranked {
     invariant every listed in found { listed.rank <= index }
     invariant every listed in found { ranked.get(listed.rank - 1) == listed.dip }
     invariant every at in 0..index {
-      if is_below(ranked[at], rider.capacity, percent) {
+      if is_below(ranked[at], timeline.rider.capacity, percent) {
         any listed in found { listed.rank == at + 1 }
       }
     }
 
-    if 100 * i128(dip.lowest.units) < percent * i128(rider.capacity.units) {
+    if 100 * i128(dip.lowest.units) < percent * i128(timeline.rider.capacity.units) {
       found.push(RankedDip { rank: index + 1, dip })
     }
   }
@@ -113,15 +107,13 @@ pub fn below(balances: [Joules], rider: Rider, percent: Percent) -> List<RankedD
 }
 
 // Returns every dip, deepest first.
-fn by_depth(balances: [Joules], rider: Rider) -> List<Dip> {
-  proved require every balance in balances { balance <= rider.capacity }
-
-  claim is_permutation(result, dips.find(balances, rider))
+fn by_depth(timeline: Timeline) -> List<Dip> {
+  claim is_permutation(result, dips.find(timeline))
   claim every later in 0..result.size {
     every earlier in 0..later { outranks(result[earlier], result[later]) }
   }
 
-  var ranked = dips.find(balances, rider)
+  var ranked = dips.find(timeline)
   ranked.sort_by(dip => (dip.lowest, dip.start))
   ranked
 }
