@@ -1,7 +1,8 @@
 // The command line. This is the only module that reads or writes anything.
 import cli
 import io
-import ./coverage
+import ./warnings/long_gaps
+import ./warnings/sparse
 import ./debrief
 import ./picture
 import ./ramp
@@ -10,7 +11,7 @@ import ./report
 import ./reserve { Capacity, CriticalPower, Rider }
 import ./ride { Ride }
 import ./ride_file { ReadError }
-import ./spikes
+import ./warnings/spikes
 import ./timeline { Timeline }
 import ./units { Joules, Watts }
 
@@ -39,8 +40,6 @@ Options is cli.Cli {
 fn is_picture_name(name: Str) -> Bool {
   name.lower_ascii().ends_with(".svg") or name == "/dev/null"
 }
-
-const seconds_per_day = 24 * 60 * 60
 
 const exit_bad_ride: u8 = 1
 const exit_cannot_start: u8 = 2
@@ -217,32 +216,24 @@ fn report_bad_ride(error: ReadError) -> u8 {
   }
 }
 
-// One wrong timestamp can add weeks of cells. The strip has to include them, so this only tells
-// the coach why the run is taking so long.
 fn warn_of_long_gaps(ride: Ride) {
-  for gap in ride.gaps_longer_than(seconds_per_day) {
-    days = (gap.seconds / seconds_per_day).with_noun("day", "days")
-    start = report.elapsed(gap.start)
-    io.print_error("wprime: warning: a gap of {days} starts at {start}, so check the timestamps")
-  }
+  for gap in long_gaps.find(ride) { io.print_error(report.long_gap_warning(gap)) }
 }
 
 fn warn_if_sparse(ride: Ride) {
   require ride.readings.size > 0
 
-  claim io.print_error.calls.size == Int(coverage.needs_warning(ride))
-  claim before io.print_error(text) { text == report.sparse_warning(coverage.measure(ride)) }
+  claim io.print_error.calls.size == Int(sparse.needs_warning(ride))
+  claim before io.print_error(text) { text == report.sparse_warning(sparse.measure(ride)) }
 
   // A coach is never told to doubt a complete recording.
   claim if every second in 0..ride.seconds() { ride.has_power_at(second) } {
     io.print_error never called
   }
 
-  measured = coverage.measure(ride)
-  if measured.is_sparse() { io.print_error(report.sparse_warning(measured)) }
+  if sparse.find(ride) is some(coverage) { io.print_error(report.sparse_warning(coverage)) }
 }
 
-// The readings are still used as written, since only the coach can tell what they should have been.
 fn warn_of_spikes(ride: Ride, powers: [Watts]) {
   proved require ride.readings.size > 0 and powers == ride.power_by_second()
 

@@ -1,9 +1,10 @@
 // Puts times, balances and dips into words.
-import ./coverage { Coverage }
+import ./warnings/long_gaps { Gap }
+import ./warnings/sparse { Coverage }
 import ./debrief { Debrief, Row }
 import ./dips { Dip }
 import ./reserve { Capacity }
-import ./spikes { Spikes }
+import ./warnings/spikes { Spikes }
 import ./units { Joules }
 
 pub fn dips_text(deepest: [Dip], capacity: Capacity) -> Text {
@@ -57,6 +58,11 @@ fn rest_cells(row: Row, capacity: Capacity) -> Text {
   rest = row.rest else return "{elapsed(0)}\t-\t-\t-"
   half = rest.half_seconds.map(seconds => elapsed(seconds)) else "-"
   "{elapsed(rest.seconds)}\t{rest.mean_watts}\t{percentage(rest.to, capacity)}\t{half}"
+}
+
+pub fn long_gap_warning(gap: Gap) -> Text {
+  days = gap.days().with_noun("day", "days")
+  "wprime: warning: a gap of {days} starts at {elapsed(gap.start)}, so check the timestamps"
 }
 
 pub fn sparse_warning(coverage: Coverage) -> Text {

@@ -110,19 +110,3 @@ pub fn Ride.has_power_by_second(self) -> List<Bool> {
 
   has_power
 }
-
-// A stretch with no readings. `start` counts from the start of the ride.
-pub data Gap { start: Size, seconds: Size }
-
-pub fn Ride.gaps_longer_than(self, limit: Size) -> List<Gap> {
-  var gaps = List<Gap>()
-  for index in 1..@readings.size {
-    start = @readings[index - 1].timestamp + 1
-    seconds = @readings[index].timestamp - start
-    if seconds > limit {
-      gaps.push(Gap { start: start - @readings[0].timestamp, seconds })
-    }
-  }
-
-  gaps
-}

@@ -1,4 +1,4 @@
-fn ride_of(readings: [(Timestamp, F64?)]) -> Ride {
+pub fn ride_of(readings: [(Timestamp, F64?)]) -> Ride {
   var ride = Ride()
   for (timestamp, watts) in readings { ride.add(timestamp, watts) }
   ride
@@ -16,6 +16,3 @@ expect ride_of([(5, none), (5, none)]) fails :not_later
 expect ride_of([(5, -1.0)]) fails :negative_power
 expect ride_of([(5, -1e-9)]) fails :negative_power
 expect ride_of([(5, 1e13)]) fails :power_too_large
-
-expect ride_of([(10, 1.0), (13, 1.0), (17, 1.0)]).gaps_longer_than(2)
-  == [Gap { start: 4, seconds: 3 }]

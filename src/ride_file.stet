@@ -179,7 +179,7 @@ fn has_fraction(date_and_time: Str) -> Bool {
   decimals.get(decimals.skip(0, "0")) is some('1'..='9')
 }
 
-// A recorder leaves the cell empty when the power meter drops out, which is a gap like any other.
+// A recorder leaves the cell empty when the power meter drops out, so that second has no power.
 fn parse_watts(cell: Str) -> F64? {
   claim if succeeds {
     if cell.is_empty() {

@@ -44,7 +44,7 @@ test "ten empty cells get a warning, and otherwise do just what ten zeros do" wi
   })
 }
 
-test "nine gaps get no warning" with scenarios {
+test "nine dropouts get no warning" with scenarios {
   stdout = "Deepest dips:\n1. starts at 0:00:00, lowest 18,108 J (90%) at 0:00:18\n"
   expect_printed(rows(0, 19, 450, step: 2), command(), stdout)
 }
@@ -55,7 +55,7 @@ test "a ride whose power cells are all empty gets the warning" with scenarios {
   expect_printed(ride, command(), stdout, sparse_warning(share))
 }
 
-test "a meter that dies partway is one gap, and gets no warning" with scenarios {
+test "a meter that dies partway is one dropout, and gets no warning" with scenarios {
   expect_printed("0,0\n1,\n2,\n600,\n", command(), "No dips: the reserve stayed full.\n")
 }
 

@@ -1,5 +1,6 @@
-// Finds powers that no rider could produce, which point to a fault in the power meter.
-import ./units { Watts }
+// Finds powers that no rider could produce, which point to a fault in the power meter. The
+// readings are still used as written, since only the coach can tell what they should have been.
+import ../units { Watts }
 
 pub const max_watts: Watts = 3000
 

@@ -1,19 +1,19 @@
-import ./ride_file
+import ../ride_file
 
 fn coverage_of(text: Str) -> Coverage { measure(ride_file.parse(text)) }
 
 test coverage_of {
-  "7,200"              => Coverage { seconds: 1, missing_seconds: 0, gaps: 0 }
-  "7,0\n8,0"           => Coverage { seconds: 2, missing_seconds: 0, gaps: 0 }
-  "7,\n8,200\n9,"      => Coverage { seconds: 3, missing_seconds: 2, gaps: 2 }
-  "7,200\n9,\n12,200"  => Coverage { seconds: 6, missing_seconds: 4, gaps: 1 }
-  "7,200\n9,0\n12,200" => Coverage { seconds: 6, missing_seconds: 3, gaps: 2 }
-  "-7,\n-6,\n0,"       => Coverage { seconds: 8, missing_seconds: 8, gaps: 1 }
-  "0,200\n7200,200"    => Coverage { seconds: 7201, missing_seconds: 7199, gaps: 1 }
+  "7,200"              => Coverage { seconds: 1, missing_seconds: 0, dropouts: 0 }
+  "7,0\n8,0"           => Coverage { seconds: 2, missing_seconds: 0, dropouts: 0 }
+  "7,\n8,200\n9,"      => Coverage { seconds: 3, missing_seconds: 2, dropouts: 2 }
+  "7,200\n9,\n12,200"  => Coverage { seconds: 6, missing_seconds: 4, dropouts: 1 }
+  "7,200\n9,0\n12,200" => Coverage { seconds: 6, missing_seconds: 3, dropouts: 2 }
+  "-7,\n-6,\n0,"       => Coverage { seconds: 8, missing_seconds: 8, dropouts: 1 }
+  "0,200\n7200,200"    => Coverage { seconds: 7201, missing_seconds: 7199, dropouts: 1 }
 }
 
-test "a recording is sparse from 10 gaps, if there's one for every 20 seconds with a power" {
-  (gaps, recorded_seconds, is_sparse) = each(
+test "a recording is sparse from 10 dropouts, if there's one for every 20 seconds with a power" {
+  (dropouts, recorded_seconds, is_sparse) = each(
     (9, 10, false),
     (10, 11, true),
     (10, 200, true),
@@ -21,9 +21,12 @@ test "a recording is sparse from 10 gaps, if there's one for every 20 seconds wi
     (11, 220, true),
     (11, 221, false),
   )
-  gap_seconds = each(1, 100)
+  dropout_seconds = each(1, 100)
   var text = ""
-  for index in 0..recorded_seconds { text.add("{index + min(index, gaps) * gap_seconds},200\n") }
+  for index in 0..recorded_seconds {
+    text.add("{index + min(index, dropouts) * dropout_seconds},200\n")
+  }
+
   expect coverage_of(text).is_sparse() == is_sparse
 }
 
@@ -56,9 +59,10 @@ test "agrees with the runs of dots in a drawing of the ride" (
 
   // The ride ends at its last row.
   seconds = drawing.trim_end().replace(" ", ".")
-  gaps = seconds.split('#').filter(run => not run.is_empty()).size
+  dropouts = seconds.split('#').filter(run => not run.is_empty()).size
   coverage = coverage_of(text)
-  expect coverage == Coverage { seconds: seconds.size, missing_seconds: seconds.count("."), gaps }
+  expect coverage
+    == Coverage { seconds: seconds.size, missing_seconds: seconds.count("."), dropouts }
   expect coverage.is_sparse()
-    == (not seconds.has('#') or (gaps >= 10 and 20 * gaps >= seconds.count("#")))
+    == (not seconds.has('#') or (dropouts >= 10 and 20 * dropouts >= seconds.count("#")))
 }
