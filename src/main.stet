@@ -1,19 +1,16 @@
 // The command line. This is the only module that reads or writes anything.
 import cli
 import io
-import ./warnings/long_gaps
-import ./warnings/sparse
 import ./debrief
 import ./picture
 import ./ramp
 import ./ranking { Percent }
 import ./report
 import ./reserve { Capacity, CriticalPower, Rider }
-import ./ride { Ride }
 import ./ride_file { ReadError }
-import ./warnings/spikes
 import ./timeline { Timeline }
-import ./units { Joules, Watts }
+import ./units { Joules }
+import ./warnings { Warning }
 
 // Paints a ride's anaerobic reserve (W′) second by second, and prints its three deepest dips.
 data Options {
@@ -108,21 +105,14 @@ fn main() -> u8 {
     }
   }
 
-  // Each accepted ride, and no other, is checked once for being sparse, after its long gaps.
-  claim warn_if_sparse.calls.size <= 1
-  claim after ride_file.parse(_) returned ride { warn_if_sparse(ride) returned _ }
-  claim before warn_if_sparse(ride) {
-    warn_of_long_gaps(ride) returned _
-      and any ride_file.parse(_) returned accepted { ride == accepted }
+  // Each accepted ride, and no other, has its warnings printed once.
+  claim print_warnings.calls.size <= 1
+  claim after ride_file.parse(_) returned _ { print_warnings returned _ }
+  claim before print_warnings(found) {
+    any ride_file.parse(_) returned ride { found == warnings.find(ride, ride.power_by_second()) }
   }
 
-  claim never uses report.sparse_warning except [warn_if_sparse]
-
-  // It's then checked once for impossible powers.
-  claim warn_of_spikes.calls.size <= 1
-  claim after ride_file.parse(_) returned ride { warn_of_spikes(ride) returned _ }
-  claim before warn_of_spikes(ride) { warn_if_sparse(ride) returned _ }
-  claim never uses report.spike_warning except [warn_of_spikes]
+  claim never uses report.warning_text except [print_warnings]
 
   // Success means that the picture was saved and the report printed, and 1 means a bad ride.
   claim if result == 0 { io.save_with returned _ and picture.draw.calls.size == 1 }
@@ -174,9 +164,7 @@ fn main() -> u8 {
   // Other encodings only matter in columns that aren't read, such as a header's °C.
   ride = ride_file.parse(contents.utf8_lossy()) catch e { return report_bad_ride(e) }
   powers = ride.power_by_second()
-  warn_of_long_gaps(ride)
-  warn_if_sparse(ride)
-  warn_of_spikes(ride, powers)
+  print_warnings(warnings.find(ride, powers))
 
   rider = Rider {
     critical_power: options.critical_power,
@@ -216,33 +204,12 @@ fn report_bad_ride(error: ReadError) -> u8 {
   }
 }
 
-fn warn_of_long_gaps(ride: Ride) {
-  for gap in long_gaps.find(ride) { io.print_error(report.long_gap_warning(gap)) }
-}
-
-fn warn_if_sparse(ride: Ride) {
-  require ride.readings.size > 0
-
-  claim io.print_error.calls.size == Int(sparse.needs_warning(ride))
-  claim before io.print_error(text) { text == report.sparse_warning(sparse.measure(ride)) }
-
-  // A coach is never told to doubt a complete recording.
-  claim if every second in 0..ride.seconds() { ride.has_power_at(second) } {
-    io.print_error never called
-  }
-
-  if sparse.find(ride) is some(coverage) { io.print_error(report.sparse_warning(coverage)) }
-}
-
-fn warn_of_spikes(ride: Ride, powers: [Watts]) {
-  proved require ride.readings.size > 0 and powers == ride.power_by_second()
-
-  claim io.print_error.calls.size
-    == Int(any reading in ride.readings { (reading.power else 0) > 3000 })
-
+fn print_warnings(found: [Warning]) {
+  // Each is printed once, in order.
+  claim io.print_error.calls.size == found.size
   claim before io.print_error(text) {
-    spikes.find(ride.power_by_second()) is some(found) and text == report.spike_warning(found)
+    found.get(io.print_error.calls.size) is some(warning) and text == report.warning_text(warning)
   }
 
-  if spikes.find(powers) is some(found) { io.print_error(report.spike_warning(found)) }
+  for warning in found { io.print_error(report.warning_text(warning)) }
 }

@@ -1,11 +1,12 @@
-// Puts times, balances and dips into words.
-import ./warnings/long_gaps { Gap }
-import ./warnings/sparse { Coverage }
+// Puts times, balances, dips and warnings into words.
 import ./debrief { Debrief, Row }
 import ./dips { Dip }
 import ./reserve { Capacity }
-import ./warnings/spikes { Spikes }
 import ./units { Joules }
+import ./warnings { Warning }
+import ./warnings/long_gaps { Gap }
+import ./warnings/sparse { Coverage }
+import ./warnings/spikes { Spikes }
 
 pub fn dips_text(deepest: [Dip], capacity: Capacity) -> Text {
   if deepest.is_empty() { return "No dips: the reserve stayed full.\n" }
@@ -60,21 +61,30 @@ fn rest_cells(row: Row, capacity: Capacity) -> Text {
   "{elapsed(rest.seconds)}\t{rest.mean_watts}\t{percentage(rest.to, capacity)}\t{half}"
 }
 
-pub fn long_gap_warning(gap: Gap) -> Text {
+pub fn warning_text(warning: Warning) -> Text {
+  message = match warning {
+    :long_gap(gap) => long_gap_message(gap)
+    :sparse(coverage) => sparse_message(coverage)
+    :spikes(found) => spikes_message(found)
+  }
+
+  "wprime: warning: {message}"
+}
+
+fn long_gap_message(gap: Gap) -> Text {
   days = gap.days().with_noun("day", "days")
-  "wprime: warning: a gap of {days} starts at {elapsed(gap.start)}, so check the timestamps"
+  "a gap of {days} starts at {elapsed(gap.start)}, so check the timestamps"
 }
 
-pub fn sparse_warning(coverage: Coverage) -> Text {
+fn sparse_message(coverage: Coverage) -> Text {
   share = "{coverage.missing_seconds.with_commas()} of {coverage.seconds.with_commas()} seconds"
-  "wprime: warning: {share} have no power and count as rest, so the dips may be too shallow"
+  "{share} have no power and count as rest, so the dips may be too shallow"
 }
 
-pub fn spike_warning(found: Spikes) -> Text {
+fn spikes_message(found: Spikes) -> Text {
   limit = "{spikes.max_watts.to_int(:floor).with_commas()} W"
   share = "{found.count.with_commas()} of {found.ride_seconds.with_commas()} seconds"
-  "wprime: warning: power is above {limit} in {share}, first at {elapsed(found.first)}, "
-    + "so check the power meter"
+  "power is above {limit} in {share}, first at {elapsed(found.first)}, so check the power meter"
 }
 
 // Rounds down, so that a rider is never shown more than they had.
