@@ -4,7 +4,7 @@ import ../units { Watts }
 
 pub const max_watts: Watts = 3000
 
-// `first` counts from the start of the ride, and `ride_seconds` includes gaps.
+// `first` counts from the start of the ride, and `ride_seconds` includes those with no power.
 pub data Spikes { count: Size, first: Size, ride_seconds: Size }
 
 // The owner's limit is written out in the claims, so that the proof also checks the constant.
